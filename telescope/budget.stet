@@ -1,0 +1,65 @@
+// Amounts of telescope time, which are always whole minutes.
+
+pub module
+
+import ./conditions { Conditions }
+
+// This is over a century. It's only here so that no total of such amounts can overflow.
+pub const max_hours = 1_000_000
+
+pub type Minutes = Int where 0 <= it <= max_hours * 60
+
+// An amount of time for each of the conditions, in the order of `Conditions.all`.
+pub data Budget { minutes: [Minutes; 9] = [0; 9] }
+
+pub fn Budget.at(self, conditions: Conditions) -> Minutes { @minutes[Int(conditions)] }
+
+pub fn Budget.set(edit self, conditions: Conditions, minutes: Minutes) {
+  @minutes[Int(conditions)] = minutes
+}
+
+// Conditions that aren't listed get no time.
+pub fn Budget.of(amounts: [(Conditions, Minutes)]) -> Budget {
+  var budget = Budget {}
+  for (conditions, minutes) in amounts { budget.set(conditions, minutes) }
+  budget
+}
+
+pub fn Budget.total(self) -> Size { @minutes.sum() }
+
+// Takes out up to `wanted` minutes in conditions that meet `needs`, and returns what was taken.
+pub fn Budget.draw(edit self, needs: Conditions, wanted: Minutes) -> Budget {
+  // No minute is made or lost, and none is taken that isn't wanted or can't be used.
+  claim every each: Conditions { result.at(each) + @at(each) == (old self).at(each) }
+  claim result.total() <= wanted
+  claim every each: Conditions {
+    if result.at(each) > 0 { each.meets(needs) }
+  }
+
+  // Better conditions are only touched once the poorer ones that would do are gone.
+  claim every poorer: Conditions {
+    every better: Conditions {
+      if Int(poorer) < Int(better) and poorer.meets(needs) and result.at(better) > 0 {
+        @at(poorer) == 0
+      }
+    }
+  }
+
+  // It only falls short when nothing that would do is left.
+  claim if result.total() < wanted {
+    every each: Conditions {
+      if each.meets(needs) { @at(each) == 0 }
+    }
+  }
+
+  var drawn = Budget {}, missing = wanted
+  for conditions in Conditions.all {
+    if not conditions.meets(needs) { continue }
+    minutes = min(missing, @at(conditions))
+    drawn.set(conditions, minutes)
+    @set(conditions, @at(conditions) - minutes)
+    missing -= minutes
+  }
+
+  drawn
+}

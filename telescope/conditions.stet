@@ -1,0 +1,51 @@
+// Moonlight and air steadiness, and the order in which their combinations are used up.
+
+pub module
+
+// The cases of both run from the poorest to the best.
+pub type Moon = bright | gray | dark
+pub type Seeing = poor | average | steady
+
+// The order of the rows is the order of booking. A step of moonlight counts the same as a step of
+// seeing, and a tie spares the darker sky.
+pub table Conditions | moon: Moon | seeing: Seeing {
+  bright_poor        | :bright    | :poor
+  bright_average     | :bright    | :average
+  gray_poor          | :gray      | :poor
+  bright_steady      | :bright    | :steady
+  gray_average       | :gray      | :average
+  dark_poor          | :dark      | :poor
+  gray_steady        | :gray      | :steady
+  dark_average       | :dark      | :average
+  dark_steady        | :dark      | :steady
+}
+
+// Returns whether a proposal that needs `needed` can be observed in these conditions.
+pub fn Conditions.meets(self, needed: Conditions) -> Bool {
+  Int(@moon) >= Int(needed.moon) and Int(@seeing) >= Int(needed.seeing)
+}
+
+// Conditions that are better in one way and no worse in the other are always booked later.
+claim every better: Conditions {
+  every poorer: Conditions {
+    if better.meets(poorer) { Int(better) >= Int(poorer) }
+  }
+}
+
+pub fn Conditions.with_both(moon: Moon, seeing: Seeing) -> Conditions {
+  claim result.moon == moon and result.seeing == seeing
+
+  Conditions.all.first_where(each => each.moon == moon and each.seeing == seeing)
+    else panic("the table has every combination")
+}
+
+expect Conditions.dark_steady.meets(:gray_average)
+expect Conditions.gray_average.meets(:gray_average)
+expect not Conditions.bright_steady.meets(:gray_poor)
+expect not Conditions.dark_poor.meets(:bright_average)
+
+test "each row is named for its moon and seeing" {
+  moon = each(Moon.all)
+  seeing = each(Seeing.all)
+  expect Conditions.with_both(moon, seeing).name == "{moon.name}_{seeing.name}"
+}
