@@ -1,0 +1,99 @@
+// What goes into a merge: the time that there is, and the partners' ranked proposals.
+
+pub module
+
+import ./budget { Budget, Minutes }
+import ./conditions { Conditions }
+import ./sky { Area, Position }
+
+// Shares only count in proportion to each other, so percentages and plain weights both work.
+pub type Weight = Decimal(6)
+pub type Share = Weight where it > 0, "must be above 0"
+
+pub data Semester { regions: List<Region>, partners: List<Partner> }
+pub data Region { name: Text, area: Area, available: Budget }
+
+// The proposals are in the partner's own order, best first.
+pub data Partner { name: Text, share: Share, proposals: List<Proposal> }
+
+pub data Proposal {
+  name: Text,
+  needs: Conditions,         // The poorest moonlight and seeing that will do.
+  targets: List<Target>,     // When time is short, the earlier ones get it.
+  minimum: Minutes? = none,  // Without one, only the whole request is useful.
+}
+
+pub data Target { name: Text, position: Position, minutes: Minutes }
+
+pub fn Proposal.requested(self) -> Int { @targets.sum(target => target.minutes) }
+
+// The least time that's worth accepting. A minimum of 0 means that any time at all is.
+pub fn Proposal.useful_minimum(self) -> Int { max(@minimum else @requested(), 1) }
+
+pub fn Semester.available(self) -> Int { @regions.sum(region => region.available.total()) }
+
+// Returns the index of the region that the position is in.
+pub fn find_region(regions: [Region], position: Position) -> Size? {
+  regions.find_where(region => region.area.contains(position))
+}
+
+// A reason that a semester can't be merged. Each case holds the names of what's at fault.
+pub type Problem =
+  | repeated_region(Text)
+  | repeated_partner(Text)
+  | repeated_proposal(Text)
+  | empty_region(Text)
+  | overlapping_regions(Text, Text)
+  | nothing_requested(Text)
+  | minimum_above_request(Text)
+
+pub Problem is Shown {
+  fn text(self) -> Text {
+    match self {
+      :repeated_region(name) => "two regions are named \"{name}\""
+      :repeated_partner(name) => "two partners are named \"{name}\""
+      :repeated_proposal(name) => "two proposals are named \"{name}\""
+      :empty_region(name) => "region \"{name}\" covers no sky"
+      :overlapping_regions(first, second) => "regions \"{first}\" and \"{second}\" overlap"
+      :nothing_requested(name) => "proposal \"{name}\" asks for no time"
+      :minimum_above_request(name) => "proposal \"{name}\" has a minimum above what it asks for"
+    }
+  }
+}
+
+// Returns the first problem found, or none if the semester can be merged.
+pub fn Semester.problem(self) -> Problem? {
+  regions_problem(@regions) else partners_problem(@partners)
+}
+
+fn regions_problem(regions: [Region]) -> Problem? {
+  var names = Set<Text>()
+  for index, region in regions {
+    if not names.add(region.name) { return :repeated_region(region.name) }
+    if region.area.is_empty() { return :empty_region(region.name) }
+
+    // A target in both would have two budgets to draw on, for the same hours of the night.
+    if regions[..index].first_where(earlier => earlier.area.overlaps(region.area)) is some(other) {
+      return :overlapping_regions(other.name, region.name)
+    }
+  }
+
+  none
+}
+
+fn partners_problem(partners: [Partner]) -> Problem? {
+  var partner_names = Set<Text>(), proposal_names = Set<Text>()
+  for partner in partners {
+    if not partner_names.add(partner.name) { return :repeated_partner(partner.name) }
+    for proposal in partner.proposals {
+      // A proposal that two partners both listed would be booked twice.
+      if not proposal_names.add(proposal.name) { return :repeated_proposal(proposal.name) }
+      if proposal.requested() == 0 { return :nothing_requested(proposal.name) }
+      if proposal.useful_minimum() > proposal.requested() {
+        return :minimum_above_request(proposal.name)
+      }
+    }
+  }
+
+  none
+}

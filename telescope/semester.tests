@@ -1,0 +1,44 @@
+import ./samples { partner, proposal, region }
+
+fn problem_with_regions(take regions: List<Region>) -> Problem? {
+  Semester { regions, partners: [] }.problem()
+}
+
+fn problem_with_partners(take partners: List<Partner>) -> Problem? {
+  Semester { regions: [], partners }.problem()
+}
+
+test "regions may touch, but not overlap, be empty or share a name" {
+  east = region(:east, [])
+  expect problem_with_regions([east, region(:west, [])]) is none
+  expect problem_with_regions([east, east]) == :repeated_region("east")
+  expect problem_with_regions([east, Region { ..east, name: "all", area: Area {} }])
+    == :overlapping_regions("east", "all")
+  expect problem_with_regions([Region { ..east, area: Area { ra_to: 0.0 } }])
+    == :empty_region("east")
+}
+
+test "partners and proposals can't be listed twice" {
+  joint = proposal("joint", :bright_poor, [(:east, 60)])
+  expect problem_with_partners([partner("A", 1, []), partner("A", 2, [])]) == :repeated_partner("A")
+  expect problem_with_partners([partner("A", 1, [joint]), partner("B", 1, [joint])])
+    == :repeated_proposal("joint")
+}
+
+fn problem_with_proposal(minutes: [Minutes], minimum: Minutes?) -> Problem? {
+  requests = minutes.map(amount => (samples.Place.east, amount))
+  problem_with_partners([partner("A", 1, [proposal("p", :bright_poor, requests, minimum)])])
+}
+
+test "a proposal has to ask for some time, and for at least its minimum" {
+  expect problem_with_proposal([], none) == :nothing_requested("p")
+  expect problem_with_proposal([0], 0) == :nothing_requested("p")
+  expect problem_with_proposal([20, 40], 61) == :minimum_above_request("p")
+  expect problem_with_proposal([20, 40], each(0, 60)) is none
+}
+
+test "the useful minimum is the whole request unless it's stated, and is never 0" {
+  expect proposal("p", :bright_poor, [(:east, 20), (:west, 40)]).useful_minimum() == 60
+  expect proposal("p", :bright_poor, [(:east, 60)], 45).useful_minimum() == 45
+  expect proposal("p", :bright_poor, [(:east, 60)], 0).useful_minimum() == 1
+}
