@@ -1,0 +1,45 @@
+import ./samples { proposal, region }
+
+fn regions() -> List<Region> {
+  [region(:east, [(:bright_poor, 60), (:dark_steady, 30)]), region(:west, [(:gray_average, 45)])]
+}
+
+fn all_free() -> List<Budget> { regions().map(each => each.available) }
+
+test "each target draws on its own region" {
+  var free = all_free()
+  wide = proposal("wide", :bright_poor, [(:west, 40), (:east, 70)])
+  award = book(regions(), edit free, wide)
+  expect award.verdict(wide) == :accepted and award.minutes() == 110
+  expect award.grants == [
+    Grant { region: 1, time: Budget.of([(:gray_average, 40)]) },
+    Grant { region: 0, time: Budget.of([(:bright_poor, 60), (:dark_steady, 10)]) },
+  ]
+  expect free == [Budget.of([(:dark_steady, 20)]), Budget.of([(:gray_average, 5)])]
+}
+
+test "exactly the minimum is enough, and earlier targets get it" {
+  var free = all_free()
+  deep = proposal("deep", :dark_poor, [(:east, 20), (:east, 20), (:east, 20)], minimum: 30)
+  award = book(regions(), edit free, deep)
+  expect award.verdict(deep) == :partial
+  expect award.grants.map(grant => grant.time.total()) == [20, 10, 0]
+}
+
+test "a minute under the minimum gets nothing, and leaves the time for others" {
+  var free = all_free()
+  deep = proposal("deep", :dark_poor, [(:east, 60)], minimum: 31)
+  award = book(regions(), edit free, deep)
+  expect award.verdict(deep) == :rejected
+  expect award.minutes() == 0 and award.obtainable == 30
+  expect free == all_free()
+}
+
+test "a target outside every region gets nothing, but the others still can" {
+  var free = all_free()
+  stray = proposal("stray", :bright_poor, [(:gap, 20), (:west, 20)], minimum: 20)
+  expect book(regions(), edit free, stray).grants == [
+    Grant { region: none, time: Budget {} },
+    Grant { region: 1, time: Budget.of([(:gray_average, 20)]) },
+  ]
+}
