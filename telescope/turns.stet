@@ -1,0 +1,41 @@
+// Decides which partner goes next.
+import ./semester { Share }
+
+// Where one partner stands, partway through a merge.
+pub data Standing {
+  share: Share,
+  minutes: Int,   // What its proposals have got so far.
+  waiting: Size,  // How many of them haven't been considered yet.
+}
+
+// Says that a.minutes / a.share <= b.minutes / b.share, exactly.
+spec fn is_no_fuller(a: Standing, b: Standing) -> Bool {
+  a.minutes * b.share.units <= b.minutes * a.share.units
+}
+
+// Returns the index of the partner with the least of its share filled, out of those that have a
+// proposal left. A tie goes to the larger share, and then to the partner that's listed first.
+pub fn next_partner(standings: [Standing]) -> Size? {
+  claim if result is some(next) { next < standings.size and standings[next].waiting > 0 }
+  claim every other in standings {
+    if other.waiting > 0 {
+      result is some(next) and is_no_fuller(standings[next], other)
+    }
+  }
+
+  var best: Size? = none
+  for index, standing in standings {
+    if standing.waiting == 0 { continue }
+    if best is some(leader) and not standing.goes_before(standings[leader]) { continue }
+    best = index
+  }
+
+  best
+}
+
+// The two fractions are cross-multiplied, so that no rounding can make or break a tie.
+fn Standing.goes_before(self, other: Standing) -> Bool {
+  fill = i128(@minutes) * i128(other.share.units)
+  other_fill = i128(other.minutes) * i128(@share.units)
+  fill < other_fill or (fill == other_fill and @share > other.share)
+}
