@@ -1,0 +1,49 @@
+import ./samples { partner, proposal, region }
+
+// An hour in any conditions, all or nothing.
+fn hour(name: Str) -> Proposal { proposal(name, :bright_poor, [(:east, 60)]) }
+
+fn with_hours(hours: u8, take partners: List<Partner>) -> Semester {
+  Semester { regions: [region(:east, [(:gray_average, Int(hours) * 60)])], partners }
+}
+
+// Lists each turn's proposal, and the minutes that it got.
+fn turns(semester: Semester) -> Text {
+  merge(semester).decisions
+    .map(decision => "{decision.proposal(semester).name}={decision.award.minutes()}")
+    .join(" ")
+}
+
+test "a partner with twice the share gets two hours for each of the other's" {
+  small = partner("A", 1, [hour("a1"), hour("a2"), hour("a3")])
+  large = partner("B", 2, [hour("b1"), hour("b2"), hour("b3"), hour("b4"), hour("b5")])
+  expect turns(with_hours(6, [small, large])) == "b1=60 a1=60 b2=60 b3=60 a2=60 b4=60 b5=0 a3=0"
+}
+
+test "a rejection doesn't cost a partner its turn" {
+  first = partner("A", 1, [proposal("dark", :dark_poor, [(:east, 60)]), hour("a2")])
+  expect turns(with_hours(1, [first, partner("B", 1, [hour("b1")])])) == "dark=0 a2=60 b1=0"
+}
+
+test "time that one partner doesn't ask for goes to the others" {
+  keen = partner("A", 1, [hour("a1"), hour("a2")])
+  expect turns(with_hours(2, [keen, partner("B", 99, [])])) == "a1=60 a2=60"
+}
+
+test "an undemanding proposal leaves the dark time for a later one that needs it" {
+  regions = [region(:east, [(:dark_steady, 60), (:bright_poor, 60)])]
+  faint = partner("B", 1, [proposal("faint", :dark_steady, [(:east, 60)])])
+  expect turns(Semester { regions, partners: [partner("A", 1, [hour("easy")]), faint] })
+    == "easy=60 faint=60"
+}
+
+test "a semester may have no partners, or no time" {
+  expect turns(with_hours(1, [])) == ""
+  expect turns(Semester { regions: [], partners: [partner("A", 1, [hour("a1")])] }) == "a1=0"
+}
+
+test "a semester with a problem isn't merged" {
+  expect merge(with_hours(1, [partner("A", 1, [hour("a"), hour("a")])])) fails :repeated_proposal(
+    "a"
+  )
+}
