@@ -5,13 +5,15 @@ pub module
 import ./budget { Budget }
 import ./conditions { Conditions }
 import ./semester { Proposal, Region, Target, find_region }
+import ./shortage { Shortage, find_shortages }
 
 // The time for one target. `region` is an index, and is none for a target outside every region.
 pub data Grant { region: Size?, time: Budget }
 
 pub data Award {
-  grants: List<Grant>,  // One for each target, in order, or none at all if it was rejected.
-  obtainable: Int,      // The minutes that could be found for it, even if they were too few.
+  grants: List<Grant>,        // One for each target, in order, or none at all if it was rejected.
+  obtainable: Int,            // The minutes that could be found for it, even if they were too few.
+  shortages: List<Shortage>,  // Why that's less than it asked for, if it is.
 }
 
 pub type Verdict = accepted | partial | rejected
@@ -71,13 +73,14 @@ internal fn book(regions: [Region], edit free: List<Budget>, proposal: Proposal)
   claim is_useful(result.grants, proposal, regions)
   claim (result.grants.size == 0) == (result.obtainable < proposal.useful_minimum())
 
+  shortages = find_shortages(regions, free, proposal)
   var left = copy free
   grants = draw_targets(regions, edit left, proposal)
   obtainable = grants.sum(grant => grant.time.total())
-  if obtainable < proposal.useful_minimum() { return Award { grants: [], obtainable } }
+  if obtainable < proposal.useful_minimum() { return Award { grants: [], obtainable, shortages } }
 
   free = left
-  Award { grants, obtainable }
+  Award { grants, obtainable, shortages }
 }
 
 // All of a proposal's targets need the same conditions, so serving them in order finds as much time

@@ -1,0 +1,29 @@
+import ./samples { proposal, region }
+
+fn shortages_of(asking: Proposal) -> List<Shortage> {
+  regions = [
+    region(:east, [(:bright_poor, 600), (:dark_steady, 30)]),
+    region(:west, [(:dark_average, 45)]),
+  ]
+
+  find_shortages(regions, regions.map(each => each.available), asking)
+}
+
+test "a proposal that just fits has no shortage" {
+  expect shortages_of(proposal("p", :dark_average, [(:east, 30), (:west, 45)])).is_empty()
+}
+
+test "targets that only run short together are one shortage, of the conditions that would do" {
+  left = [
+    Remainder { conditions: :dark_average, minutes: 0 },
+    Remainder { conditions: :dark_steady, minutes: 30 },
+  ]
+
+  expect shortages_of(proposal("p", :dark_average, [(:east, 20), (:west, 45), (:east, 11)]))
+    == [:exhausted(Exhausted { region: 0, wanted: 31, left })]
+}
+
+test "a target outside every region is named, unless it wants no time" {
+  expect shortages_of(proposal("p", :bright_poor, [(:gap, 0), (:east, 5), (:gap, 5)]))
+    == [:outside_regions(2)]
+}
