@@ -2,6 +2,8 @@
 
 pub module
 
+part award_terms
+
 import ./budget { Budget }
 import ./conditions { Conditions }
 import ./semester { Proposal, Region, Target, find_region }
@@ -25,40 +27,6 @@ pub fn Award.verdict(self, proposal: Proposal) -> Verdict {
   if @minutes() < proposal.requested() { :partial } else { :accepted }
 }
 
-// The minutes that these grants take from one region, in one set of conditions.
-pub spec fn booked(grants: [Grant], region: Int, conditions: Conditions) -> Int {
-  grants.sum(grant => if grant.region is some(at) and at == region {
-    grant.time.at(conditions)
-  } else {
-    0
-  })
-}
-
-pub spec fn granted(grants: [Grant]) -> Int { grants.sum(grant => grant.time.total()) }
-
-// The target gets no more than it asked for, and only time in which it can be observed.
-pub spec fn suits(grant: Grant, target: Target, needs: Conditions, regions: [Region]) -> Bool {
-  grant.time.total() <= target.minutes
-    and (every each: Conditions {
-      if grant.time.at(each) > 0 { each.meets(needs) }
-    })
-    and match grant.region {
-      some(at) => at < regions.size and regions[at].area.contains(target.position)
-      none => grant.time.total() == 0
-        and every region in regions { not region.area.contains(target.position) }
-    }
-}
-
-// The proposal got nothing, or else at least its minimum, in time that suits each of its targets.
-pub spec fn is_useful(grants: [Grant], proposal: Proposal, regions: [Region]) -> Bool {
-  grants.size == 0
-    or (grants.size == proposal.targets.size
-      and granted(grants) >= (proposal.minimum else proposal.targets.sum(target => target.minutes))
-      and every i in 0..grants.size {
-        suits(grants[i], proposal.targets[i], proposal.needs, regions)
-      })
-}
-
 // Books as much of the proposal as fits, or nothing if that's less than its useful minimum.
 // `free` has a budget for each region.
 internal fn book(regions: [Region], edit free: List<Budget>, proposal: Proposal) -> Award {
@@ -71,7 +39,12 @@ internal fn book(regions: [Region], edit free: List<Budget>, proposal: Proposal)
   }
 
   claim is_useful(result.grants, proposal, regions)
+  claim took_poorest(result.grants, proposal.needs, free)
+
+  // It's only cut or rejected when the time isn't there.
+  claim result.obtainable == most_possible(proposal.targets, proposal.needs, regions, old free)
   claim (result.grants.size == 0) == (result.obtainable < proposal.useful_minimum())
+  claim result.grants.size == 0 or granted(result.grants) == result.obtainable
 
   shortages = find_shortages(regions, free, proposal)
   var left = copy free
@@ -98,6 +71,9 @@ fn draw_targets(regions: [Region], edit free: List<Budget>, proposal: Proposal) 
     suits(result[i], proposal.targets[i], proposal.needs, regions)
   }
 
+  claim took_poorest(result, proposal.needs, free)
+  claim granted(result) == most_possible(proposal.targets, proposal.needs, regions, old free)
+
   var grants = List<Grant>()
   for done, target in proposal.targets {
     invariant free.size == regions.size and grants.size == done
@@ -111,6 +87,15 @@ fn draw_targets(regions: [Region], edit free: List<Budget>, proposal: Proposal) 
       suits(grants[i], proposal.targets[i], proposal.needs, regions)
     }
 
+    invariant took_poorest(grants, proposal.needs, free)
+    invariant granted(grants)
+      == most_possible(proposal.targets[..done], proposal.needs, regions, old free)
+    invariant every region in 0..free.size {
+      free[region].usable(proposal.needs)
+          + most_from(region, proposal.targets[..done], proposal.needs, regions, old free)
+        == (old free)[region].usable(proposal.needs)
+    }
+
     region = find_region(regions, target.position)
     time = if region is some(at) {
       free[at].draw(proposal.needs, target.minutes)
@@ -118,6 +103,7 @@ fn draw_targets(regions: [Region], edit free: List<Budget>, proposal: Proposal) 
       Budget {}
     }
 
+    proof one_more_target(proposal.targets, done, proposal.needs, regions, old free)
     grants.push(Grant { region, time })
   }
 

@@ -27,11 +27,15 @@ pub fn Budget.of(amounts: [(Conditions, Minutes)]) -> Budget {
 
 pub fn Budget.total(self) -> Size { @minutes.sum() }
 
+// The minutes in conditions that meet `needs`.
+pub spec fn Budget.usable(self, needs: Conditions) -> Int {
+  Conditions.all.sum(each => if each.meets(needs) { @at(each) } else { 0 })
+}
+
 // Takes out up to `wanted` minutes in conditions that meet `needs`, and returns what was taken.
 pub fn Budget.draw(edit self, needs: Conditions, wanted: Minutes) -> Budget {
-  // No minute is made or lost, and none is taken that isn't wanted or can't be used.
+  // No minute is made or lost, and none is taken that can't be used.
   claim every each: Conditions { result.at(each) + @at(each) == (old self).at(each) }
-  claim result.total() <= wanted
   claim every each: Conditions {
     if result.at(each) > 0 { each.meets(needs) }
   }
@@ -46,11 +50,8 @@ pub fn Budget.draw(edit self, needs: Conditions, wanted: Minutes) -> Budget {
   }
 
   // It only falls short when nothing that would do is left.
-  claim if result.total() < wanted {
-    every each: Conditions {
-      if each.meets(needs) { @at(each) == 0 }
-    }
-  }
+  claim result.total() == min(wanted, (old self).usable(needs))
+  claim @usable(needs) == (old self).usable(needs) - result.total()
 
   var drawn = Budget {}, missing = wanted
   for conditions in Conditions.all {

@@ -1,0 +1,117 @@
+// The terms that the claims about an award are stated in. None of this runs.
+
+part of award
+
+// The minutes that these grants take from one region, in one set of conditions.
+pub spec fn booked(grants: [Grant], region: Int, conditions: Conditions) -> Int {
+  grants.sum(grant => if grant.region is some(at) and at == region {
+    grant.time.at(conditions)
+  } else {
+    0
+  })
+}
+
+pub spec fn granted(grants: [Grant]) -> Int { grants.sum(grant => grant.time.total()) }
+
+// The target gets no more than it asked for, and only time in which it can be observed.
+pub spec fn suits(grant: Grant, target: Target, needs: Conditions, regions: [Region]) -> Bool {
+  grant.time.total() <= target.minutes
+    and (every each: Conditions {
+      if grant.time.at(each) > 0 { each.meets(needs) }
+    })
+    and match grant.region {
+      some(at) => at < regions.size and regions[at].area.contains(target.position)
+      none => grant.time.total() == 0
+        and every region in regions { not region.area.contains(target.position) }
+    }
+}
+
+// The proposal got nothing, or else at least its minimum, in time that suits each of its targets.
+pub spec fn is_useful(grants: [Grant], proposal: Proposal, regions: [Region]) -> Bool {
+  grants.size == 0
+    or (grants.size == proposal.targets.size
+      and granted(grants) >= (proposal.minimum else proposal.targets.sum(target => target.minutes))
+      and every i in 0..grants.size {
+        suits(grants[i], proposal.targets[i], proposal.needs, regions)
+      })
+}
+
+spec fn wanted_in(region: Int, targets: [Target], regions: [Region]) -> Int {
+  targets.sum(target => if find_region(regions, target.position) is some(at) and at == region {
+    target.minutes
+  } else {
+    0
+  })
+}
+
+// What the targets want from one region, or all the time there that they can use if that's less.
+spec fn most_from(
+  region: Int,
+  targets: [Target],
+  needs: Conditions,
+  regions: [Region],
+  free: [Budget],
+) -> Int {
+  budget = free.get(region) else return 0
+  min(wanted_in(region, targets, regions), budget.usable(needs))
+}
+
+// No way of booking these targets could find them more minutes than this.
+spec fn most_possible(
+  targets: [Target],
+  needs: Conditions,
+  regions: [Region],
+  free: [Budget],
+) -> Int {
+  range_list(0, regions.size).sum(region => most_from(region, targets, needs, regions, free))
+}
+
+// Wherever a grant has time, none is left free in poorer conditions that would have done.
+spec fn took_poorest(grants: [Grant], needs: Conditions, free: [Budget]) -> Bool {
+  every grant in grants {
+    if grant.region is some(at) {
+      at < free.size and every poorer: Conditions {
+        every better: Conditions {
+          if Int(poorer) < Int(better) and poorer.meets(needs) and grant.time.at(better) > 0 {
+            free[at].at(poorer) == 0
+          }
+        }
+      }
+    }
+  }
+}
+
+// A target only changes the most that's possible in its own region.
+proof fn one_more_target(
+  targets: [Target],
+  done: Int,
+  needs: Conditions,
+  regions: [Region],
+  free: [Budget],
+) {
+  require 0 <= done < targets.size
+
+  spec before = targets[..done]
+  spec after = targets[..done + 1]
+  claim most_possible(after, needs, regions, free) - most_possible(before, needs, regions, free)
+    == match find_region(regions, targets[done].position) {
+      some(at) =>
+        most_from(at, after, needs, regions, free) - most_from(at, before, needs, regions, free)
+      none => 0
+    }
+
+  if find_region(regions, targets[done].position) is some(at) {
+    sum_differs_at(
+      range_list(0, regions.size),
+      at,
+      region => most_from(region, after, needs, regions, free),
+      region => most_from(region, before, needs, regions, free),
+    )
+  } else {
+    sum_same(
+      range_list(0, regions.size),
+      region => most_from(region, after, needs, regions, free),
+      region => most_from(region, before, needs, regions, free),
+    )
+  }
+}
