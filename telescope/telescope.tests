@@ -47,3 +47,19 @@ test "a semester with a problem isn't merged" {
     "a"
   )
 }
+
+test "a balance is the partner's share of the semester, less what it got" {
+  program = merge(with_hours(4, [
+    partner("A", 25, [hour("a1"), hour("a2")]),
+    partner("B", 75, [hour("b1")]),
+  ]))
+  expect program.balances
+    == [Balance { entitled: 60, accepted: 120 }, Balance { entitled: 180, accepted: 60 }]
+  expect program.balances.map(balance => balance.remaining()) == [-60, 120]
+  expect program.unbooked == [Budget.of([(:gray_average, 60)])]
+}
+
+test "minutes that don't divide evenly go to the shares that rounding cost the most" {
+  program = merge(with_hours(1, [partner("A", 4, []), partner("B", 2, []), partner("C", 1, [])]))
+  expect program.balances.map(balance => balance.entitled) == [34, 17, 9]
+}
