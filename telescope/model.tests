@@ -1,0 +1,162 @@
+// Compares a whole merge with a slow model, which hands out single minutes from a heap of them.
+// The model shares no logic with the library, and must stay that way.
+import ./budget { Minutes }
+import ./conditions { Conditions }
+import ./samples { Place, partner, proposal, region }
+import ./semester { Semester }
+import ./telescope { merge }
+
+// Small amounts make ties, exact fits and near misses common.
+type Few = Int where 0 <= it <= 6
+type Count = Int where 1 <= it <= 4
+type Quality = Int where 0 <= it <= 2
+
+// A moon and a seeing, each from 0 for the poorest to 2 for the best.
+data Sky { moon: Quality, seeing: Quality }
+data Minute { place: Place, sky: Sky } where place != :gap  // Only regions have time.
+data Ask { needs: Sky, first: (Place, Count), more: List<(Place, Few)>, minimum: Few? }
+data Member { share: Count, asks: List<Ask> }
+
+fn Sky.name(self) -> Text {
+  "{["bright", "gray", "dark"][@moon]}_{["poor", "average", "steady"][@seeing]}"
+}
+
+fn Sky.will_do(self, needs: Sky) -> Bool { @moon >= needs.moon and @seeing >= needs.seeing }
+fn Sky.value(self) -> (Int, Int) { (@moon + @seeing, @moon) }
+
+fn Ask.requests(self) -> List<(Place, Minutes)> {
+  [(@first.0, Minutes(@first.1))] + @more.map(((place, minutes)) => (place, Minutes(minutes)))
+}
+
+fn Ask.total(self) -> Int { @requests().sum(request => request.1) }
+fn Ask.stated_minimum(self) -> Int? { @minimum.map(minutes => min(minutes, @total())) }
+
+// What happened in one turn. `minutes` has a line for each minute, and `short` for each shortage.
+data Turn { partner: Int, rank: Int, obtainable: Int, minutes: List<Text>, short: List<Text> }
+
+fn model(supply: [Minute], members: [Member]) -> List<Turn> {
+  var heap = supply.sorted_by(minute => minute.sky.value()), turns = List<Turn>()
+  loop {
+    waiting = List
+      .filled_by(members.size, index => index)
+      .filter(index => turns.count(turn => turn.partner == index) < members[index].asks.size)
+
+    // Every share divides 12.
+    next = waiting.min_by(index => {
+      got = turns.filter(turn => turn.partner == index).sum(turn => turn.minutes.size)
+      (got * 12 / members[index].share, -members[index].share, index)
+    }) else return turns
+
+    rank = turns.count(turn => turn.partner == next)
+    ask = members[next].asks[rank]
+    short = model_shortages(heap, ask)
+    var left = copy heap, minutes = List<Text>()
+    for target, (place, wanted) in ask.requests() {
+      for _ in 0..wanted {
+        at = left.find_where(minute => minute.place == place and minute.sky.will_do(ask.needs))
+          else break
+        minutes.push("{target} {place.name} {left.remove(at).sky.name()}")
+      }
+    }
+
+    obtainable = minutes.size
+    if obtainable >= (ask.stated_minimum() else ask.total()) {
+      heap = left
+    } else {
+      minutes.clear()
+    }
+
+    turns.push(Turn { partner: next, rank, obtainable, minutes, short })
+  }
+}
+
+fn model_shortages(heap: [Minute], ask: Ask) -> List<Text> {
+  var short = List<Text>()
+  for target, (place, wanted) in ask.requests() {
+    if place == :gap and wanted > 0 { short.push("outside {target}") }
+  }
+
+  for place in [Place.east, Place.west] {
+    wanted = ask.requests().filter(request => request.0 == place).sum(request => request.1)
+    usable = heap.filter(minute => minute.place == place and minute.sky.will_do(ask.needs))
+    kinds = (3 - ask.needs.moon) * (3 - ask.needs.seeing)
+    if wanted > usable.size {
+      short.push(
+        "{place.name} {wanted} {kinds} {usable.map(minute => minute.sky.name()).join(",")}"
+      )
+    }
+  }
+
+  short.sorted()
+}
+
+fn conditions_of(sky: Sky) -> Conditions {
+  Conditions.from_name(sky.name()) else panic("every sky has a name")
+}
+
+fn semester_of(supply: [Minute], members: [Member]) -> Semester {
+  regions = [Place.east, Place.west].map(
+    place => region(
+      place,
+      Conditions.all.map(
+        each => (
+          each,
+          supply.count(minute => minute.place == place and minute.sky.name() == each.name),
+        )
+      ),
+    )
+  )
+
+  partners = List.filled_by(
+    members.size,
+    index => partner(
+      "{index}",
+      semester.Weight(members[index].share),
+      List.filled_by(members[index].asks.size, rank => {
+        ask = members[index].asks[rank]
+        proposal("{index}.{rank}", conditions_of(ask.needs), ask.requests(), ask.stated_minimum())
+      }),
+    ),
+  )
+
+  Semester { regions, partners }
+}
+
+fn turn_of(decision: telescope.Decision, merged: Semester) -> Turn {
+  var minutes = List<Text>()
+  for target, grant in decision.award.grants {
+    place = merged.regions[grant.region else continue].name
+    for each in Conditions.all {
+      minutes.grow_by(grant.time.at(each), "{target} {place} {each.name}")
+    }
+  }
+
+  short = decision.award.shortages.map(shortage => match shortage {
+    :outside_regions(target) => "outside {target}"
+    :exhausted(gone) => {
+      left = gone.left.flat_map(each => List<Text>.filled(each.minutes, each.conditions.name))
+      "{merged.regions[gone.region].name} {gone.wanted} {gone.left.size} {left.join(",")}"
+    }
+  })
+
+  Turn {
+    partner: decision.partner,
+    rank: decision.rank,
+    obtainable: decision.award.obtainable,
+    minutes,
+    short: short.sorted(),
+  }
+}
+
+test "a merge matches the model" (heaps: List<(Minute, Count)>, members: List<Member>) {
+  supply = heaps.flat_map(((minute, count)) => List.filled(count * count, minute))
+  merged = semester_of(supply, members)
+  decisions = merge(merged).decisions
+  expect decisions.map(decision => turn_of(decision, merged)) == model(supply, members)
+
+  // Whoever gets less than they asked for is told why, and nobody else is.
+  for decision in decisions {
+    is_full = decision.award.verdict(decision.proposal(merged)) == :accepted
+    expect decision.award.shortages.is_empty() == is_full
+  }
+}
