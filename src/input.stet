@@ -1,0 +1,87 @@
+// Reads a semester from JSON, where time is in hours.
+import json { Json }
+import telescope/budget { Budget }
+import telescope/conditions { Conditions, Moon, Seeing }
+import telescope/hours { Hours, minutes_down, minutes_up }
+import telescope/semester { Partner, Proposal, Region, Semester, Share, Target }
+import telescope/sky { Area, Declination, Position, RightAscension }
+
+data SemesterEntry is Json { regions: List<RegionEntry>, partners: List<PartnerEntry> }
+
+data RegionEntry {
+  name: Text,
+  ra_from: RightAscension = 0.0,
+  ra_to: RightAscension = 360.0,
+  dec_from: Declination = -90.0,
+  dec_to: Declination = 90.0,
+  hours: ByMoon,
+}
+
+data ByMoon {
+  bright: BySeeing = BySeeing {},
+  gray: BySeeing = BySeeing {},
+  dark: BySeeing = BySeeing {},
+}
+
+data BySeeing { poor: Hours = 0.0, average: Hours = 0.0, steady: Hours = 0.0 }
+data PartnerEntry { name: Text, share: Share, proposals: List<ProposalEntry> }
+
+data ProposalEntry {
+  name: Text,
+  moon: Moon,
+  seeing: Seeing,
+  minimum_hours: Hours?,
+  targets: List<TargetEntry>,
+}
+
+data TargetEntry { name: Text, ra: RightAscension, dec: Declination, hours: Hours }
+
+// It's strict, since a misspelled "minimum_hours" or "dark" would quietly change who gets time.
+pub fn read_semester(source: [u8]) -> Semester fails json.Error {
+  entry = json.decode_strict<SemesterEntry>(source)
+  Semester { regions: entry.regions.map(to_region), partners: entry.partners.map(to_partner) }
+}
+
+fn to_region(entry: RegionEntry) -> Region {
+  RegionEntry { name, ra_from, ra_to, dec_from, dec_to, hours: by_moon } = entry
+  Region {
+    name,
+    area: Area { ra_from, ra_to, dec_from, dec_to },
+    available: Budget.of(Conditions.all.map(each => (each, minutes_down(by_moon.at(each))))),
+  }
+}
+
+fn ByMoon.at(self, wanted: Conditions) -> Hours {
+  by_seeing = match wanted.moon {
+    :bright => @bright
+    :gray => @gray
+    :dark => @dark
+  }
+
+  match wanted.seeing {
+    :poor => by_seeing.poor
+    :average => by_seeing.average
+    :steady => by_seeing.steady
+  }
+}
+
+fn to_partner(entry: PartnerEntry) -> Partner {
+  Partner { name: entry.name, share: entry.share, proposals: entry.proposals.map(to_proposal) }
+}
+
+fn to_proposal(entry: ProposalEntry) -> Proposal {
+  Proposal {
+    name: entry.name,
+    needs: Conditions.with_both(entry.moon, entry.seeing),
+    targets: entry.targets.map(to_target),
+    minimum: entry.minimum_hours.map(minutes_up),
+  }
+}
+
+fn to_target(entry: TargetEntry) -> Target {
+  Target {
+    name: entry.name,
+    position: Position { ra: entry.ra, dec: entry.dec },
+    minutes: minutes_up(entry.hours),
+  }
+}
