@@ -4,11 +4,13 @@ import io
 import system
 import telescope
 import ./input
+import ./output
 import ./report
 
 // Merges partners' ranked observing proposals into one semester.
 data Options {
   file: cli.FileOrDash?,  // the semester, as JSON (standard input if it's left out)
+  json: Bool,             // print the program as JSON
 }
 
 Options is cli.Cli { file as "FILE" }
@@ -25,10 +27,13 @@ fn main() -> u8 {
 
   semester = input.read_semester(source) catch e { return fail_with(1, "{e}") }
   program = telescope.merge(semester) catch e { return fail_with(1, "{e}") }
-  output = report.write(semester, program)
-  io.with_stdout(add => add(output)) catch e {
-    return fail_with(3, "the output is incomplete: {e}")
+  text = if options.json {
+    output.write(semester, program)
+  } else {
+    report.write(semester, program)
   }
+
+  io.with_stdout(add => add(text)) catch e { return fail_with(3, "the output is incomplete: {e}") }
 
   0
 }

@@ -20,6 +20,9 @@ test "an empty semester has empty sections" with scenarios {
     expect run_command("", input: `{"regions": [], "partners": []}`) == CommandResult {
       stdout: "Turns: none\n\nBookings: none\n\nShortages: none\n\nBalances: none\n\nUnbooked: none\n",
     }
+
+    expect run_command("--json", input: `{"regions": [], "partners": []}`)
+      == CommandResult { stdout: `{"decisions":[],"balances":[],"unbooked":[]}` + "\n" }
   })
 }
 
