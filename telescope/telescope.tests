@@ -63,3 +63,21 @@ test "minutes that don't divide evenly go to the shares that rounding cost the m
   program = merge(with_hours(1, [partner("A", 4, []), partner("B", 2, []), partner("C", 1, [])]))
   expect program.balances.map(balance => balance.entitled) == [34, 17, 9]
 }
+
+test "the largest shares and amounts don't overflow" {
+  most = budget.max_hours * 60
+  regions = [region(:east, Conditions.all.map(each => (each, budget.Minutes(most))))]
+  vast = proposal(
+    "vast",
+    :bright_poor,
+    List.filled(10, (samples.Place.east, budget.Minutes(most))),
+    minimum: most,
+  )
+  share = semester.Weight.units(Int.max_value())
+  program = merge(Semester {
+    regions,
+    partners: [partner("A", share, [vast]), partner("B", share, [hour("b1")])],
+  })
+
+  expect program.balances.map(balance => balance.remaining()) == [-270_000_000, 270_000_000]
+}
