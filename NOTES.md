@@ -24,3 +24,25 @@
    which conditions those were.
 7. The balances add up: each partner is charged what its proposals got, and the shares come to the
    whole semester.
+
+## Other rules
+
+- Conditions are used in this order: bright/poor, bright/average, gray/poor, bright/steady,
+  gray/average, dark/poor, gray/steady, dark/average, dark/steady.
+- A tie between partners goes to the larger share, and then to the one that's listed first.
+- A rejection books nothing, so the same partner goes again with its next proposal.
+- A decision is final. A later proposal never displaces or moves an earlier one.
+- All of a proposal's targets need the same conditions. When time is short, the earlier ones get it.
+- A minimum of 0 means that any time is useful. A proposal that finds no time at all is rejected.
+- A target outside every region gets no time, and is reported as a shortage. The merge goes on.
+- A region has its `from` edges but not its `to` edges, apart from the north pole. A target's right
+  ascension of 360 is 0.
+- A shortage lists every condition that would have done, with what was left of it when that
+  proposal's turn began. That may be more than 0, if it wasn't enough.
+- A partner is entitled to its share of all the available minutes, whatever their conditions. Odd
+  minutes go to the largest remainders. Turns go by the exact shares.
+- A semester is refused if regions overlap or cover no sky, if two regions, partners or proposals
+  have exactly the same name, or if a proposal asks for no time or for less than its minimum.
+- A share is above 0, with at most six decimal places. One figure of hours is at most a million, so
+  that totals can't overflow.
+- An unknown field in the JSON is refused, so that a misspelling can't change who gets time.
