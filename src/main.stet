@@ -19,8 +19,19 @@ fn fail_with(exit_code: u8, message: Str) -> u8 {
   io.report(exit_code, "telescope-time: {system.unquoted_line(message)}")
 }
 
+// Returns the exit code.
+fn print(text: Str) -> u8 {
+  io.with_stdout(add => add(text)) catch e { return fail_with(3, "the output is incomplete: {e}") }
+
+  0
+}
+
 fn main() -> u8 {
-  options = cli.read<Options>("telescope-time") catch e { return cli.report(e) }
+  options = cli.read<Options>("telescope-time", prints_help: false) catch e {
+    if e.reason is :help { return print(e.help.map(line => "{line}\n").join("")) }
+    return cli.report(e)
+  }
+
   source = io.reader_or_stdin(options.file?.path()).read_all() catch e {
     return fail_with(2, "{e}")
   }
@@ -33,7 +44,5 @@ fn main() -> u8 {
     report.write(semester, program)
   }
 
-  io.with_stdout(add => add(text)) catch e { return fail_with(3, "the output is incomplete: {e}") }
-
-  0
+  print(text)
 }

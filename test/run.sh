@@ -29,5 +29,22 @@ expect_exit 1 "$PROGRAM" broken.json
 expect_exit 2 "$PROGRAM" missing
 expect_text err 'no such file or folder'
 
+expect_exit 2 "$PROGRAM" --jason semester.json
+expect_text err 'unknown option'
+
 expect_exit 0 "$PROGRAM" --help
 expect_text out usage
+
+with_closed_output() { "$@" >&-; }
+with_full_disk() { "$@" > /dev/full; }
+
+for option in '' --json --help; do
+  expect_exit 3 with_closed_output "$PROGRAM" $option semester.json
+  expect_text err 'the output is incomplete'
+
+  # Not every system has this device.
+  if [ -c /dev/full ]; then
+    expect_exit 3 with_full_disk "$PROGRAM" $option semester.json
+    expect_text err 'the disk is full'
+  fi
+done
