@@ -22,7 +22,26 @@ pub table Conditions | moon: Moon | seeing: Seeing {
 
 // Returns whether a proposal that needs `needed` can be observed in these conditions.
 pub fn Conditions.meets(self, needed: Conditions) -> Bool {
+  claim result == (is_dark_enough(@moon, needed.moon) and is_steady_enough(@seeing, needed.seeing))
+
   Int(@moon) >= Int(needed.moon) and Int(@seeing) >= Int(needed.seeing)
+}
+
+// The other claims rely on `meets`, so these two spell it out without using the order of the cases.
+spec fn is_dark_enough(moon: Moon, needed: Moon) -> Bool {
+  match needed {
+    :bright => true
+    :gray => moon is :gray | :dark
+    :dark => moon is :dark
+  }
+}
+
+spec fn is_steady_enough(seeing: Seeing, needed: Seeing) -> Bool {
+  match needed {
+    :poor => true
+    :average => seeing is :average | :steady
+    :steady => seeing is :steady
+  }
 }
 
 // Conditions that are better in one way and no worse in the other are always booked later.
@@ -31,6 +50,17 @@ claim every better: Conditions {
     if better.meets(poorer) { Int(better) >= Int(poorer) }
   }
 }
+
+// So are those with more steps of moonlight and seeing together, or as many and a darker sky.
+claim every better: Conditions {
+  every poorer: Conditions {
+    (Int(better) > Int(poorer))
+      == (steps(better) > steps(poorer)
+        or (steps(better) == steps(poorer) and Int(better.moon) > Int(poorer.moon)))
+  }
+}
+
+spec fn steps(conditions: Conditions) -> Int { Int(conditions.moon) + Int(conditions.seeing) }
 
 pub fn Conditions.with_both(moon: Moon, seeing: Seeing) -> Conditions {
   claim result.moon == moon and result.seeing == seeing
