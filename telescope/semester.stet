@@ -28,7 +28,11 @@ pub data Target { name: Text, position: Position, minutes: Minutes }
 pub fn Proposal.requested(self) -> Int { @targets.sum(target => target.minutes) }
 
 // The least time that's worth accepting. A minimum of 0 means that any time at all is.
-pub fn Proposal.useful_minimum(self) -> Int { max(@minimum else @requested(), 1) }
+pub fn Proposal.useful_minimum(self) -> Int {
+  claim result == least_useful(self)
+
+  max(@minimum else @requested(), 1)
+}
 
 pub fn Semester.available(self) -> Int { @regions.sum(region => region.available.total()) }
 
@@ -63,12 +67,21 @@ pub Problem is Shown {
 
 // Returns the first problem found, or none if the semester can be merged.
 pub fn Semester.problem(self) -> Problem? {
+  claim (result is none) == is_valid(self)
+
   regions_problem(@regions) else partners_problem(@partners)
 }
 
 fn regions_problem(regions: [Region]) -> Problem? {
+  claim (result is none) == are_valid_regions(regions)
+
   var names = Set<Text>()
   for index, region in regions {
+    invariant are_valid_regions(regions[..index])
+    invariant every name: Text {
+      names.has(name) == regions[..index].any(each => each.name == name)
+    }
+
     if not names.add(region.name) { return :repeated_region(region.name) }
     if region.area.is_empty() { return :empty_region(region.name) }
 
@@ -82,10 +95,28 @@ fn regions_problem(regions: [Region]) -> Problem? {
 }
 
 fn partners_problem(partners: [Partner]) -> Problem? {
+  claim (result is none) == are_valid_partners(partners)
+
   var partner_names = Set<Text>(), proposal_names = Set<Text>()
-  for partner in partners {
+  for done, partner in partners {
+    invariant are_valid_partners(partners[..done])
+    invariant every name: Text {
+      partner_names.has(name) == partners[..done].any(each => each.name == name)
+    }
+
+    invariant every name: Text {
+      proposal_names.has(name) == partners[..done].any(each => lists(each.proposals, name))
+    }
+
     if not partner_names.add(partner.name) { return :repeated_partner(partner.name) }
-    for proposal in partner.proposals {
+    for rank, proposal in partner.proposals {
+      invariant are_valid_proposals(partner.proposals[..rank], partners[..done])
+      invariant every name: Text {
+        proposal_names.has(name)
+          == (lists(partner.proposals[..rank], name)
+            or partners[..done].any(each => lists(each.proposals, name)))
+      }
+
       // A proposal that two partners both listed would be booked twice.
       if not proposal_names.add(proposal.name) { return :repeated_proposal(proposal.name) }
       if proposal.requested() == 0 { return :nothing_requested(proposal.name) }
@@ -96,4 +127,55 @@ fn partners_problem(partners: [Partner]) -> Problem? {
   }
 
   none
+}
+
+// The terms that the claims are stated in. None of this runs.
+
+pub spec fn asked_for(proposal: Proposal) -> Int { proposal.targets.sum(target => target.minutes) }
+
+pub spec fn least_useful(proposal: Proposal) -> Int {
+  stated = proposal.minimum else asked_for(proposal)
+  if stated == 0 { 1 } else { stated }
+}
+
+pub spec fn is_valid(semester: Semester) -> Bool {
+  are_valid_regions(semester.regions) and are_valid_partners(semester.partners)
+}
+
+spec fn are_valid_regions(regions: [Region]) -> Bool {
+  every index, region in regions {
+    not region.area.is_empty() and every earlier in 0..index {
+      regions[earlier].name != region.name and not regions[earlier].area.overlaps(region.area)
+    }
+  }
+}
+
+spec fn are_valid_partners(partners: [Partner]) -> Bool {
+  every index, partner in partners {
+    are_valid_proposals(partner.proposals, partners[..index])
+      and every earlier in 0..index { partners[earlier].name != partner.name }
+  }
+}
+
+spec fn are_valid_proposals(proposals: [Proposal], earlier_partners: [Partner]) -> Bool {
+  every rank, proposal in proposals {
+    asked_for(proposal) > 0
+      and (proposal.minimum else 0) <= asked_for(proposal)
+      and not lists(proposals[..rank], proposal.name)
+      and every earlier in earlier_partners { not lists(earlier.proposals, proposal.name) }
+  }
+}
+
+spec fn lists(proposals: [Proposal], name: Text) -> Bool {
+  proposals.any(proposal => proposal.name == name)
+}
+
+// In a valid semester, a target's region is the only one that it's in.
+pub proof fn one_region_at_most(semester: Semester, position: Position) {
+  claim if is_valid(semester) {
+    every index, region in semester.regions {
+      region.area.contains(position)
+        == (find_region(semester.regions, position) is some(at) and at == index)
+    }
+  }
 }

@@ -5,7 +5,7 @@ pub module
 import ./award { Award, book, booked, granted, is_useful }
 import ./budget { Budget }
 import ./conditions { Conditions }
-import ./semester { Partner, Problem, Proposal, Region, Semester }
+import ./semester { Partner, Problem, Proposal, Region, Semester, is_valid }
 import ./turns { Standing, next_partner }
 
 // One turn. `partner` is an index into the semester's partners, and `rank` into its proposals.
@@ -31,7 +31,7 @@ pub fn Decision.proposal(self, semester: Semester) -> read Proposal {
 }
 
 pub fn merge(semester: Semester) -> Program fails Problem {
-  claim fails == (semester.problem() is not none)
+  claim succeeds == is_valid(semester)
   claim if succeeds { is_never_overbooked(result.decisions, semester) }
   claim if succeeds { are_all_useful(result.decisions, semester) }
   claim if succeeds { are_in_rank_order(result.decisions) }
