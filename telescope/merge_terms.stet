@@ -1,0 +1,86 @@
+// The rules of a merge, which only speak of the semester that goes in and the program that comes
+// out. None of this runs.
+
+part of telescope
+
+spec fn is_never_overbooked(decisions: [Decision], semester: Semester) -> Bool {
+  every region in 0..semester.regions.size {
+    every each: Conditions {
+      booked_by(decisions, region, each) <= semester.regions[region].available.at(each)
+    }
+  }
+}
+
+spec fn are_all_useful(decisions: [Decision], semester: Semester) -> Bool {
+  every decision in decisions {
+    decision.partner < semester.partners.size
+      and decision.rank < semester.partners[decision.partner].proposals.size
+      and is_useful(
+        decision.award.grants,
+        semester.partners[decision.partner].proposals[decision.rank],
+        semester.regions,
+      )
+  }
+}
+
+// A partner's first turn is for its first proposal, its second for its second, and so on.
+spec fn are_in_rank_order(decisions: [Decision]) -> Bool {
+  every turn in 0..decisions.size {
+    decisions[turn].rank == turns_of(decisions[..turn], decisions[turn].partner)
+  }
+}
+
+spec fn are_all_considered(decisions: [Decision], partners: [Partner]) -> Bool {
+  every partner in 0..partners.size {
+    turns_of(decisions, partner) == partners[partner].proposals.size
+  }
+}
+
+spec fn are_fair_turns(decisions: [Decision], partners: [Partner]) -> Bool {
+  every turn in 0..decisions.size {
+    is_least_filled(decisions[turn].partner, decisions[..turn], partners)
+  }
+}
+
+// After the earlier turns, nobody who had a proposal left had less of its share filled.
+spec fn is_least_filled(partner: Int, earlier: [Decision], partners: [Partner]) -> Bool {
+  0 <= partner < partners.size and every other in 0..partners.size {
+    if turns_of(earlier, other) < partners[other].proposals.size {
+      charged_to(earlier, partner) * partners[other].share.units
+        <= charged_to(earlier, other) * partners[partner].share.units
+    }
+  }
+}
+
+spec fn is_the_rest(unbooked: [Budget], decisions: [Decision], regions: [Region]) -> Bool {
+  unbooked.size == regions.size and every region in 0..regions.size {
+    every each: Conditions {
+      unbooked[region].at(each) + booked_by(decisions, region, each)
+        == regions[region].available.at(each)
+    }
+  }
+}
+
+spec fn do_balances_add_up(balances: [Balance], decisions: [Decision], semester: Semester) -> Bool {
+  balances.size == semester.partners.size
+    and (every partner, balance in balances { balance.accepted == charged_to(decisions, partner) })
+    and (balances.size == 0
+      or balances.sum(balance => balance.entitled)
+        == semester.regions.sum(region => region.available.total()))
+}
+
+spec fn booked_by(decisions: [Decision], region: Int, conditions: Conditions) -> Int {
+  decisions.sum(decision => booked(decision.award.grants, region, conditions))
+}
+
+spec fn charged_to(decisions: [Decision], partner: Int) -> Int {
+  decisions.sum(decision => if decision.partner == partner {
+    granted(decision.award.grants)
+  } else {
+    0
+  })
+}
+
+spec fn turns_of(decisions: [Decision], partner: Int) -> Int {
+  decisions.count(decision => decision.partner == partner)
+}
