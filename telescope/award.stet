@@ -6,7 +6,7 @@ part award_terms
 
 import ./budget { Budget }
 import ./conditions { Conditions }
-import ./semester { Proposal, Region, Target, find_region }
+import ./semester { Proposal, Region, Target, find_region, least_useful }
 import ./shortage { Shortage, find_shortages }
 
 // The time for one target. `region` is an index, and is none for a target outside every region.
@@ -40,11 +40,7 @@ internal fn book(regions: [Region], edit free: List<Budget>, proposal: Proposal)
 
   claim is_useful(result.grants, proposal, regions)
   claim took_poorest(result.grants, proposal.needs, free)
-
-  // It's only cut or rejected when the time isn't there.
-  claim result.obtainable == most_possible(proposal.targets, proposal.needs, regions, old free)
-  claim (result.grants.size == 0) == (result.obtainable < proposal.useful_minimum())
-  claim result.grants.size == 0 or granted(result.grants) == result.obtainable
+  claim got_the_most(result, proposal, regions, old free)
 
   shortages = find_shortages(regions, free, proposal)
   var left = copy free

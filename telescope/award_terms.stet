@@ -66,8 +66,21 @@ spec fn most_possible(
   range_list(0, regions.size).sum(region => most_from(region, targets, needs, regions, free))
 }
 
+// The proposal got all the time that could be found for it, or nothing if that was too little.
+pub spec fn got_the_most(
+  award: Award,
+  proposal: Proposal,
+  regions: [Region],
+  free: [Budget],
+) -> Bool {
+  most = most_possible(proposal.targets, proposal.needs, regions, free)
+  award.obtainable == most
+    and (award.grants.size == 0) == (most < least_useful(proposal))
+    and (award.grants.size == 0 or granted(award.grants) == most)
+}
+
 // Wherever a grant has time, none is left free in poorer conditions that would have done.
-spec fn took_poorest(grants: [Grant], needs: Conditions, free: [Budget]) -> Bool {
+pub spec fn took_poorest(grants: [Grant], needs: Conditions, free: [Budget]) -> Bool {
   every grant in grants {
     if grant.region is some(at) {
       at < free.size and every poorer: Conditions {

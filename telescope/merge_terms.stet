@@ -52,6 +52,31 @@ spec fn is_least_filled(partner: Int, earlier: [Decision], partners: [Partner]) 
   }
 }
 
+// When a turn ended, nothing poorer that would have done was left where it took better time.
+spec fn all_took_poorest(decisions: [Decision], semester: Semester) -> Bool {
+  every turn, decision in decisions {
+    proposal_of(decision, semester) is some(proposal)
+      and took_poorest(
+        decision.award.grants,
+        proposal.needs,
+        free_after(decisions[..turn + 1], semester.regions),
+      )
+  }
+}
+
+// A proposal was only cut or rejected if the earlier turns hadn't left it the time.
+spec fn all_got_the_most(decisions: [Decision], semester: Semester) -> Bool {
+  every turn, decision in decisions {
+    proposal_of(decision, semester) is some(proposal)
+      and got_the_most(
+        decision.award,
+        proposal,
+        semester.regions,
+        free_after(decisions[..turn], semester.regions),
+      )
+  }
+}
+
 spec fn is_the_rest(unbooked: [Budget], decisions: [Decision], regions: [Region]) -> Bool {
   unbooked.size == regions.size and every region in 0..regions.size {
     every each: Conditions {
@@ -69,6 +94,32 @@ spec fn do_balances_add_up(balances: [Balance], decisions: [Decision], semester:
         == semester.regions.sum(region => region.available.total()))
 }
 
+spec fn proposal_of(decision: Decision, semester: Semester) -> Proposal? {
+  partner = semester.partners.get(decision.partner) else return none
+  partner.proposals.get(decision.rank)
+}
+
+// What these decisions leave in each region.
+spec fn free_after(decisions: [Decision], regions: [Region]) -> [Budget] {
+  opaque
+  range_list(0, regions.size).map(region => Budget {
+    minutes: arrays.map(Conditions.all, each => left_after(decisions, regions, region, each)),
+  })
+}
+
+// This is only out of range for overbooked time, which `is_never_overbooked` rules out.
+spec fn left_after(
+  decisions: [Decision],
+  regions: [Region],
+  region: Int,
+  conditions: Conditions,
+) -> Minutes {
+  place = regions.get(region) else return 0
+  available = place.available.at(conditions)
+  left = available - booked_by(decisions, region, conditions)
+  if 0 <= left <= available { left } else { 0 }
+}
+
 spec fn booked_by(decisions: [Decision], region: Int, conditions: Conditions) -> Int {
   decisions.sum(decision => booked(decision.award.grants, region, conditions))
 }
@@ -83,4 +134,9 @@ spec fn charged_to(decisions: [Decision], partner: Int) -> Int {
 
 spec fn turns_of(decisions: [Decision], partner: Int) -> Int {
   decisions.count(decision => decision.partner == partner)
+}
+
+proof fn the_rest_is_free(free: [Budget], decisions: [Decision], regions: [Region]) {
+  require is_the_rest(free, decisions, regions)
+  claim free == free_after(decisions, regions)
 }

@@ -4,8 +4,9 @@ pub module
 
 part merge_terms
 
-import ./award { Award, book, booked, granted, is_useful }
-import ./budget { Budget }
+import arrays
+import ./award { Award, book, booked, got_the_most, granted, is_useful, took_poorest }
+import ./budget { Budget, Minutes }
 import ./conditions { Conditions }
 import ./semester { Partner, Problem, Proposal, Region, Semester, is_valid }
 import ./turns { Standing, next_partner }
@@ -39,6 +40,8 @@ pub fn merge(semester: Semester) -> Program fails Problem {
   claim if succeeds { are_in_rank_order(result.decisions) }
   claim if succeeds { are_all_considered(result.decisions, semester.partners) }
   claim if succeeds { are_fair_turns(result.decisions, semester.partners) }
+  claim if succeeds { all_took_poorest(result.decisions, semester) }
+  claim if succeeds { all_got_the_most(result.decisions, semester) }
   claim if succeeds {
     is_the_rest(result.unbooked, result.decisions, semester.regions)
   }
@@ -71,13 +74,17 @@ pub fn merge(semester: Semester) -> Program fails Problem {
     invariant are_all_useful(decisions, semester)
     invariant are_in_rank_order(decisions)
     invariant are_fair_turns(decisions, partners)
+    invariant all_took_poorest(decisions, semester)
+    invariant all_got_the_most(decisions, semester)
 
     partner = next_partner(standings) else break
     rank = partners[partner].proposals.size - standings[partner].waiting
+    proof the_rest_is_free(free, decisions, regions)
     award = book(regions, edit free, partners[partner].proposals[rank])
     standings[partner].minutes += award.minutes()
     standings[partner].waiting -= 1
     decisions.push(Decision { partner, rank, award })
+    proof the_rest_is_free(free, decisions, regions)
   }
 
   entitled = entitlements(semester)
