@@ -41,6 +41,8 @@ internal fn book(regions: [Region], edit free: List<Budget>, proposal: Proposal)
   claim is_useful(result.grants, proposal, regions)
   claim took_poorest(result.grants, proposal.needs, free)
   claim got_the_most(result, proposal, regions, old free)
+  claim has_no_use_for(free, result.grants, proposal, regions)
+  claim is_no_more(free, old free)
 
   shortages = find_shortages(regions, free, proposal)
   var left = copy free
@@ -68,6 +70,7 @@ fn draw_targets(regions: [Region], edit free: List<Budget>, proposal: Proposal) 
   }
 
   claim took_poorest(result, proposal.needs, free)
+  claim ran_dry(result, proposal, free)
   claim granted(result) == most_possible(proposal.targets, proposal.needs, regions, old free)
 
   var grants = List<Grant>()
@@ -84,6 +87,7 @@ fn draw_targets(regions: [Region], edit free: List<Budget>, proposal: Proposal) 
     }
 
     invariant took_poorest(grants, proposal.needs, free)
+    invariant ran_dry(grants, proposal, free)
     invariant granted(grants)
       == most_possible(proposal.targets[..done], proposal.needs, regions, old free)
     invariant every region in 0..free.size {

@@ -94,6 +94,56 @@ pub spec fn took_poorest(grants: [Grant], needs: Conditions, free: [Budget]) -> 
   }
 }
 
+// A target is only left short once all that it could use is gone from its region.
+spec fn ran_dry(grants: [Grant], proposal: Proposal, free: [Budget]) -> Bool {
+  grants.size <= proposal.targets.size and every i, grant in grants {
+    if grant.region is some(at) and grant.time.total() < proposal.targets[i].minutes {
+      at < free.size and free[at].usable(proposal.needs) == 0
+    }
+  }
+}
+
+// The free time couldn't bring a rejected proposal to its minimum, or add a minute to any other.
+pub spec fn has_no_use_for(
+  free: [Budget],
+  grants: [Grant],
+  proposal: Proposal,
+  regions: [Region],
+) -> Bool {
+  if grants.size == 0 {
+    most_possible(proposal.targets, proposal.needs, regions, free) < least_useful(proposal)
+  } else {
+    ran_dry(grants, proposal, free)
+  }
+}
+
+pub spec fn is_no_more(after: [Budget], before: [Budget]) -> Bool {
+  after.size == before.size and every region in 0..after.size {
+    every each: Conditions { after[region].at(each) <= before[region].at(each) }
+  }
+}
+
+pub proof fn less_is_no_more_use(
+  before: [Budget],
+  after: [Budget],
+  grants: [Grant],
+  proposal: Proposal,
+  regions: [Region],
+) {
+  require has_no_use_for(before, grants, proposal, regions), is_no_more(after, before)
+  claim has_no_use_for(after, grants, proposal, regions)
+
+  prove every region in 0..after.size {
+    0 <= after[region].usable(proposal.needs) <= before[region].usable(proposal.needs)
+  }
+
+  sum_le(
+    range_list(0, regions.size),
+    region => most_from(region, proposal.targets, proposal.needs, regions, after),
+    region => most_from(region, proposal.targets, proposal.needs, regions, before),
+  )
+}
+
 // A target only changes the most that's possible in its own region.
 proof fn one_more_target(
   targets: [Target],

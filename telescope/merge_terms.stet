@@ -77,6 +77,14 @@ spec fn all_got_the_most(decisions: [Decision], semester: Semester) -> Bool {
   }
 }
 
+// The telescope never stands idle in time that would have helped a proposal that went without.
+spec fn is_nothing_wasted(unbooked: [Budget], decisions: [Decision], semester: Semester) -> Bool {
+  every decision in decisions {
+    proposal_of(decision, semester) is some(proposal)
+      and has_no_use_for(unbooked, decision.award.grants, proposal, semester.regions)
+  }
+}
+
 spec fn is_the_rest(unbooked: [Budget], decisions: [Decision], regions: [Region]) -> Bool {
   unbooked.size == regions.size and every region in 0..regions.size {
     every each: Conditions {
@@ -139,4 +147,23 @@ spec fn turns_of(decisions: [Decision], partner: Int) -> Int {
 proof fn the_rest_is_free(free: [Budget], decisions: [Decision], regions: [Region]) {
   require is_the_rest(free, decisions, regions)
   claim free == free_after(decisions, regions)
+}
+
+proof fn still_nothing_wasted(
+  before: [Budget],
+  after: [Budget],
+  decisions: [Decision],
+  semester: Semester,
+) {
+  require is_nothing_wasted(before, decisions, semester), is_no_more(after, before)
+  claim is_nothing_wasted(after, decisions, semester)
+
+  prove every decision in decisions {
+    proposal_of(decision, semester) is some(proposal)
+      and has_no_use_for(after, decision.award.grants, proposal, semester.regions)
+  } by {
+    if proposal_of(decision, semester) is some(proposal) {
+      less_is_no_more_use(before, after, decision.award.grants, proposal, semester.regions)
+    }
+  }
 }

@@ -5,7 +5,10 @@ pub module
 part merge_terms
 
 import arrays
-import ./award { Award, book, booked, got_the_most, granted, is_useful, took_poorest }
+import ./award {
+  Award, book, booked, got_the_most, granted, has_no_use_for, is_no_more, is_useful,
+  less_is_no_more_use, took_poorest,
+}
 import ./budget { Budget, Minutes }
 import ./conditions { Conditions }
 import ./semester { Partner, Problem, Proposal, Region, Semester, is_valid }
@@ -43,6 +46,10 @@ pub fn merge(semester: Semester) -> Program fails Problem {
   claim if succeeds { all_took_poorest(result.decisions, semester) }
   claim if succeeds { all_got_the_most(result.decisions, semester) }
   claim if succeeds {
+    is_nothing_wasted(result.unbooked, result.decisions, semester)
+  }
+
+  claim if succeeds {
     is_the_rest(result.unbooked, result.decisions, semester.regions)
   }
 
@@ -76,11 +83,14 @@ pub fn merge(semester: Semester) -> Program fails Problem {
     invariant are_fair_turns(decisions, partners)
     invariant all_took_poorest(decisions, semester)
     invariant all_got_the_most(decisions, semester)
+    invariant is_nothing_wasted(free, decisions, semester)
 
     partner = next_partner(standings) else break
     rank = partners[partner].proposals.size - standings[partner].waiting
     proof the_rest_is_free(free, decisions, regions)
+    spec before = free
     award = book(regions, edit free, partners[partner].proposals[rank])
+    proof still_nothing_wasted(before, free, decisions, semester)
     standings[partner].minutes += award.minutes()
     standings[partner].waiting -= 1
     decisions.push(Decision { partner, rank, award })
