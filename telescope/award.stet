@@ -7,7 +7,7 @@ part award_terms
 import ./budget { Budget }
 import ./conditions { Conditions }
 import ./semester { Proposal, Region, Target, find_region, least_useful }
-import ./shortage { Shortage, find_shortages }
+import ./shortage { Shortage, explains, find_shortages, wanted_in }
 
 // The time for one target. `region` is an index, and is none for a target outside every region.
 pub data Grant { region: Size?, time: Budget }
@@ -41,6 +41,7 @@ internal fn book(regions: [Region], edit free: List<Budget>, proposal: Proposal)
   claim is_useful(result.grants, proposal, regions)
   claim took_poorest(result.grants, proposal.needs, free)
   claim got_the_most(result, proposal, regions, old free)
+  claim explains(result.shortages, proposal, regions, old free)
   claim has_no_use_for(free, result.grants, proposal, regions)
   claim is_no_more(free, old free)
 

@@ -36,14 +36,6 @@ pub spec fn is_useful(grants: [Grant], proposal: Proposal, regions: [Region]) ->
       })
 }
 
-spec fn wanted_in(region: Int, targets: [Target], regions: [Region]) -> Int {
-  targets.sum(target => if find_region(regions, target.position) is some(at) and at == region {
-    target.minutes
-  } else {
-    0
-  })
-}
-
 // What the targets want from one region, or all the time there that they can use if that's less.
 spec fn most_from(
   region: Int,

@@ -77,6 +77,19 @@ spec fn all_got_the_most(decisions: [Decision], semester: Semester) -> Bool {
   }
 }
 
+// A proposal's shortages are those that the earlier turns left it with.
+spec fn are_all_explained(decisions: [Decision], semester: Semester) -> Bool {
+  every turn, decision in decisions {
+    proposal_of(decision, semester) is some(proposal)
+      and explains(
+        decision.award.shortages,
+        proposal,
+        semester.regions,
+        free_after(decisions[..turn], semester.regions),
+      )
+  }
+}
+
 // The telescope never stands idle in time that would have helped a proposal that went without.
 spec fn is_nothing_wasted(unbooked: [Budget], decisions: [Decision], semester: Semester) -> Bool {
   every decision in decisions {

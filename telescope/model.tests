@@ -76,7 +76,12 @@ fn model_shortages(heap: [Minute], ask: Ask) -> List<Text> {
     if place == :gap and wanted > 0 { short.push("outside {target}") }
   }
 
-  for place in [Place.east, Place.west] {
+  var places = List<Place>()
+  for (place, wanted) in ask.requests() {
+    if place != :gap and wanted > 0 { places.push_unique(place) }
+  }
+
+  for place in places {
     wanted = ask.requests().filter(request => request.0 == place).sum(request => request.1)
     usable = heap.filter(minute => minute.place == place and minute.sky.will_do(ask.needs))
     kinds = (3 - ask.needs.moon) * (3 - ask.needs.seeing)
@@ -87,7 +92,7 @@ fn model_shortages(heap: [Minute], ask: Ask) -> List<Text> {
     }
   }
 
-  short.sorted()
+  short
 }
 
 fn conditions_of(sky: Sky) -> Conditions {
@@ -144,7 +149,7 @@ fn turn_of(decision: telescope.Decision, merged: Semester) -> Turn {
     rank: decision.rank,
     obtainable: decision.award.obtainable,
     minutes,
-    short: short.sorted(),
+    short,
   }
 }
 

@@ -2,9 +2,11 @@
 
 pub module
 
+part shortage_terms
+
 import ./budget { Budget, Minutes }
 import ./conditions { Conditions }
-import ./semester { Proposal, Region, find_region }
+import ./semester { Proposal, Region, Target, find_region }
 
 pub type Shortage =
   | outside_regions(target: Size)  // The target with this index is in none of the regions.
@@ -28,9 +30,22 @@ internal fn find_shortages(
   proposal: Proposal,
 ) -> List<Shortage> {
   require free.size == regions.size
+  claim explains(result, proposal, regions, free)
 
+  spec targets = proposal.targets
   var shortages = List<Shortage>(), wanted_by_region = Map<Size, Int>()
   for index, target in proposal.targets {
+    invariant every shortage in shortages {
+      shortage is :outside_regions(at) and at < index and is_outside(targets[at], regions)
+    }
+
+    invariant every at in 0..index {
+      if is_outside(targets[at], regions) { names_target(shortages, at) }
+    }
+
+    invariant are_in_order(shortages, targets, regions)
+    invariant is_tally(wanted_by_region, targets, index, regions)
+
     if target.minutes == 0 { continue }
     match find_region(regions, target.position) {
       some(region) => wanted_by_region.get_or_insert(region, 0) += target.minutes
@@ -38,13 +53,42 @@ internal fn find_shortages(
     }
   }
 
-  usable = Conditions.all.filter(conditions => conditions.meets(proposal.needs))
-  for region, wanted in wanted_by_region {
-    left = usable.map(conditions => Remainder { conditions, minutes: free[region].at(conditions) })
+  entries = wanted_by_region.entry_list()
+  for done, entry in entries {
+    invariant every shortage in shortages { is_real(shortage, proposal, regions, free) }
+    invariant every at, target in targets {
+      if is_outside(target, regions) { names_target(shortages, at) }
+    }
+
+    invariant every at in 0..done {
+      if is_short(entries[at].key, proposal, regions, free) {
+        names_region(shortages, entries[at].key)
+      }
+    }
+
+    invariant are_in_order(shortages, targets, regions)
+    invariant every shortage in shortages {
+      every at in done..entries.size {
+        place_of(shortage, targets, regions)
+          < targets.size + first_to_want(entries[at].key, targets, regions)
+      }
+    }
+
+    MapEntry { key: region, value: wanted } = entry
+    left = remainders(free[region], proposal.needs)
     if wanted > left.sum(remainder => remainder.minutes) {
       shortages.push(:exhausted(Exhausted { region, wanted, left }))
     }
   }
 
   shortages
+}
+
+fn remainders(free: Budget, needs: Conditions) -> List<Remainder> {
+  claim is_what_was_left(result, needs, free)
+  claim result.sum(remainder => remainder.minutes) == free.usable(needs)
+
+  Conditions.all
+    .filter(conditions => conditions.meets(needs))
+    .map(conditions => Remainder { conditions, minutes: free.at(conditions) })
 }

@@ -27,3 +27,20 @@ test "a target outside every region is named, unless it wants no time" {
   expect shortages_of(proposal("p", :bright_poor, [(:gap, 0), (:east, 5), (:gap, 5)]))
     == [:outside_regions(2)]
 }
+
+test "stray targets come first, and then regions in the order that time was asked of them" {
+  requests: List<(samples.Place, Minutes)> = [
+    (:east, 0),
+    (:west, 46),
+    (:gap, 5),
+    (:east, 31),
+    (:gap, 5),
+    (:west, 1),
+  ]
+  listed = shortages_of(proposal("p", :dark_average, requests)).map(shortage => match shortage {
+    :outside_regions(target) => "target {target}"
+    :exhausted(exhausted) => "region {exhausted.region}"
+  })
+
+  expect listed == ["target 2", "target 4", "region 1", "region 0"]
+}

@@ -12,6 +12,7 @@ import ./award {
 import ./budget { Budget, Minutes }
 import ./conditions { Conditions }
 import ./semester { Partner, Problem, Proposal, Region, Semester, is_valid }
+import ./shortage { explains }
 import ./turns { Standing, next_partner }
 
 // One turn. `partner` is an index into the semester's partners, and `rank` into its proposals.
@@ -45,6 +46,7 @@ pub fn merge(semester: Semester) -> Program fails Problem {
   claim if succeeds { are_fair_turns(result.decisions, semester.partners) }
   claim if succeeds { all_took_poorest(result.decisions, semester) }
   claim if succeeds { all_got_the_most(result.decisions, semester) }
+  claim if succeeds { are_all_explained(result.decisions, semester) }
   claim if succeeds {
     is_nothing_wasted(result.unbooked, result.decisions, semester)
   }
@@ -83,6 +85,7 @@ pub fn merge(semester: Semester) -> Program fails Problem {
     invariant are_fair_turns(decisions, partners)
     invariant all_took_poorest(decisions, semester)
     invariant all_got_the_most(decisions, semester)
+    invariant are_all_explained(decisions, semester)
     invariant is_nothing_wasted(free, decisions, semester)
 
     partner = next_partner(standings) else break
