@@ -6,8 +6,8 @@ part award_terms
 
 import ./budget { Budget }
 import ./conditions { Conditions }
-import ./semester { Proposal, Region, Target, find_region, least_useful }
-import ./shortage { Shortage, explains, find_shortages, wanted_in }
+import ./semester { Proposal, Region, Target, asked_for, find_region, least_useful }
+import ./shortage { Shortage, explains, find_shortages, is_outside, is_short, wanted_in }
 
 // The time for one target. `region` is an index, and is none for a target outside every region.
 pub data Grant { region: Size?, time: Budget }
@@ -20,9 +20,19 @@ pub data Award {
 
 pub type Verdict = accepted | partial | rejected
 
-pub fn Award.minutes(self) -> Int { @grants.sum(grant => grant.time.total()) }
+pub fn Award.minutes(self) -> Int {
+  claim result == granted(@grants)
+
+  @grants.sum(grant => grant.time.total())
+}
 
 pub fn Award.verdict(self, proposal: Proposal) -> Verdict {
+  claim match result {
+    :accepted => @grants.size > 0 and granted(@grants) >= asked_for(proposal)
+    :partial => @grants.size > 0 and granted(@grants) < asked_for(proposal)
+    :rejected => @grants.size == 0
+  }
+
   if @grants.is_empty() { return :rejected }
   if @minutes() < proposal.requested() { :partial } else { :accepted }
 }
@@ -42,10 +52,12 @@ internal fn book(regions: [Region], edit free: List<Budget>, proposal: Proposal)
   claim took_poorest(result.grants, proposal.needs, free)
   claim got_the_most(result, proposal, regions, old free)
   claim explains(result.shortages, proposal, regions, old free)
+  claim is_told_why(result, proposal)
   claim has_no_use_for(free, result.grants, proposal, regions)
   claim is_no_more(free, old free)
 
   shortages = find_shortages(regions, free, proposal)
+  proof short_unless_all_fits(shortages, proposal, regions, free)
   var left = copy free
   grants = draw_targets(regions, edit left, proposal)
   obtainable = grants.sum(grant => grant.time.total())

@@ -71,6 +71,15 @@ pub spec fn got_the_most(
     and (award.grants.size == 0 or granted(award.grants) == most)
 }
 
+// Whoever gets less than they asked for is given a reason, and nobody else is. This leaves out a
+// proposal that asks for no time or for less than its minimum, since a merge refuses those.
+pub spec fn is_told_why(award: Award, proposal: Proposal) -> Bool {
+  if least_useful(proposal) <= asked_for(proposal) {
+    granted(award.grants) <= asked_for(proposal)
+      and (award.shortages.size > 0) == (granted(award.grants) < asked_for(proposal))
+  }
+}
+
 // Wherever a grant has time, none is left free in poorer conditions that would have done.
 pub spec fn took_poorest(grants: [Grant], needs: Conditions, free: [Budget]) -> Bool {
   every grant in grants {
@@ -168,5 +177,71 @@ proof fn one_more_target(
       region => most_from(region, after, needs, regions, free),
       region => most_from(region, before, needs, regions, free),
     )
+  }
+}
+
+spec fn wanted_outside(targets: [Target], regions: [Region]) -> Int {
+  targets.sum(target => if is_outside(target, regions) { target.minutes } else { 0 })
+}
+
+// Each minute that's asked for is wanted in one region, or outside them all.
+proof fn wants_add_up(targets: [Target], regions: [Region]) {
+  spec indexes = range_list(0, regions.size)
+  claim indexes.sum(region => wanted_in(region, targets, regions))
+      + wanted_outside(targets, regions)
+    == targets.sum(target => target.minutes)
+
+  if targets.last() is some(last) {
+    spec earlier = targets[..targets.size - 1]
+    wants_add_up(earlier, regions)
+    if find_region(regions, last.position) is some(at) {
+      sum_differs_at(
+        indexes,
+        at,
+        region => wanted_in(region, targets, regions),
+        region => wanted_in(region, earlier, regions),
+      )
+    } else {
+      sum_same(
+        indexes,
+        region => wanted_in(region, targets, regions),
+        region => wanted_in(region, earlier, regions),
+      )
+    }
+  }
+}
+
+proof fn short_unless_all_fits(
+  shortages: [Shortage],
+  proposal: Proposal,
+  regions: [Region],
+  free: [Budget],
+) {
+  require free.size == regions.size, explains(shortages, proposal, regions, free)
+
+  spec targets = proposal.targets
+  spec most = most_possible(targets, proposal.needs, regions, free)
+  claim most <= asked_for(proposal) and (shortages.size > 0) == (most < asked_for(proposal))
+
+  wants_add_up(targets, regions)
+  spec indexes = range_list(0, regions.size)
+  spec missing = indexes.sum(
+    region => wanted_in(region, targets, regions)
+      - most_from(region, targets, proposal.needs, regions, free)
+  )
+  prove most + missing + wanted_outside(targets, regions) == asked_for(proposal)
+  prove missing >= 0 and wanted_outside(targets, regions) >= 0
+  if shortages.first() is some(shortage) {
+    match shortage {
+      :outside_regions(_) => { prove wanted_outside(targets, regions) > 0 }
+      :exhausted(exhausted) => {
+        prove indexes[exhausted.region] == exhausted.region
+        prove missing > 0
+      }
+    }
+  } else {
+    prove every region in indexes { not is_short(region, proposal, regions, free) }
+    prove missing == 0
+    prove wanted_outside(targets, regions) == 0
   }
 }

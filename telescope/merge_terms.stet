@@ -90,6 +90,15 @@ spec fn are_all_explained(decisions: [Decision], semester: Semester) -> Bool {
   }
 }
 
+// Nobody is cut or rejected without a reason.
+spec fn are_all_told_why(decisions: [Decision], semester: Semester) -> Bool {
+  every decision in decisions {
+    proposal_of(decision, semester) is some(proposal)
+      and least_useful(proposal) <= asked_for(proposal)
+      and is_told_why(decision.award, proposal)
+  }
+}
+
 // The telescope never stands idle in time that would have helped a proposal that went without.
 spec fn is_nothing_wasted(unbooked: [Budget], decisions: [Decision], semester: Semester) -> Bool {
   every decision in decisions {

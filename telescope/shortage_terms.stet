@@ -37,11 +37,11 @@ spec fn is_real(shortage: Shortage, proposal: Proposal, regions: [Region], free:
   }
 }
 
-spec fn is_outside(target: Target, regions: [Region]) -> Bool {
+pub spec fn is_outside(target: Target, regions: [Region]) -> Bool {
   target.minutes > 0 and every region in regions { not region.area.contains(target.position) }
 }
 
-spec fn is_short(region: Int, proposal: Proposal, regions: [Region], free: [Budget]) -> Bool {
+pub spec fn is_short(region: Int, proposal: Proposal, regions: [Region], free: [Budget]) -> Bool {
   0 <= region < free.size
     and wanted_in(region, proposal.targets, regions) > free[region].usable(proposal.needs)
 }

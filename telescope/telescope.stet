@@ -6,12 +6,14 @@ part merge_terms
 
 import arrays
 import ./award {
-  Award, book, booked, got_the_most, granted, has_no_use_for, is_no_more, is_useful,
+  Award, book, booked, got_the_most, granted, has_no_use_for, is_no_more, is_told_why, is_useful,
   less_is_no_more_use, took_poorest,
 }
 import ./budget { Budget, Minutes }
 import ./conditions { Conditions }
-import ./semester { Partner, Problem, Proposal, Region, Semester, is_valid }
+import ./semester {
+  Partner, Problem, Proposal, Region, Semester, asked_for, is_valid, least_useful,
+}
 import ./shortage { explains }
 import ./turns { Standing, next_partner }
 
@@ -47,6 +49,7 @@ pub fn merge(semester: Semester) -> Program fails Problem {
   claim if succeeds { all_took_poorest(result.decisions, semester) }
   claim if succeeds { all_got_the_most(result.decisions, semester) }
   claim if succeeds { are_all_explained(result.decisions, semester) }
+  claim if succeeds { are_all_told_why(result.decisions, semester) }
   claim if succeeds {
     is_nothing_wasted(result.unbooked, result.decisions, semester)
   }
@@ -86,6 +89,7 @@ pub fn merge(semester: Semester) -> Program fails Problem {
     invariant all_took_poorest(decisions, semester)
     invariant all_got_the_most(decisions, semester)
     invariant are_all_explained(decisions, semester)
+    invariant are_all_told_why(decisions, semester)
     invariant is_nothing_wasted(free, decisions, semester)
 
     partner = next_partner(standings) else break
