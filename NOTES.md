@@ -39,8 +39,11 @@
   ascension of 360 is 0.
 - A shortage lists every condition that would have done, with what was left of it when that
   proposal's turn began. That may be more than 0, if it wasn't enough.
+- A proposal's shortages begin with its targets that are outside every region. Then come the regions
+  that were short, in the order that its targets first asked them for time.
 - A partner is entitled to its share of all the available minutes, whatever their conditions. Odd
-  minutes go to the largest remainders. Turns go by the exact shares.
+  minutes go to the largest remainders, and between equal ones to the partner that's listed first,
+  even if its share is smaller. Turns go by the exact shares.
 - A semester is refused if regions overlap or cover no sky, if two regions, partners or proposals
   have exactly the same name, or if a proposal asks for no time or for less than its minimum.
 - A share is above 0, with at most six decimal places. One figure of hours is at most a million, so

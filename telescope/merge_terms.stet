@@ -119,9 +119,25 @@ spec fn is_the_rest(unbooked: [Budget], decisions: [Decision], regions: [Region]
 spec fn do_balances_add_up(balances: [Balance], decisions: [Decision], semester: Semester) -> Bool {
   balances.size == semester.partners.size
     and (every partner, balance in balances { balance.accepted == charged_to(decisions, partner) })
-    and (balances.size == 0
-      or balances.sum(balance => balance.entitled)
-        == semester.regions.sum(region => region.available.total()))
+    and (balances.size == 0 or balances.sum(balance => balance.entitled) == all_minutes(semester))
+}
+
+spec fn are_entitled_by_share(balances: [Balance], semester: Semester) -> Bool {
+  balances.size == semester.partners.size and every partner, balance in balances {
+    is_share_of_semester(balance.entitled, semester.partners[partner], semester)
+  }
+}
+
+// These minutes are less than one away from the partner's exact share.
+spec fn is_share_of_semester(minutes: Int, partner: Partner, semester: Semester) -> Bool {
+  all_shares = semester.partners.sum(each => each.share.units)
+  (minutes - 1) * all_shares
+    < all_minutes(semester) * partner.share.units
+    < (minutes + 1) * all_shares
+}
+
+spec fn all_minutes(semester: Semester) -> Int {
+  semester.regions.sum(region => region.available.total())
 }
 
 spec fn proposal_of(decision: Decision, semester: Semester) -> Proposal? {

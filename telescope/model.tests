@@ -95,6 +95,21 @@ fn model_shortages(heap: [Minute], ask: Ask) -> List<Text> {
   short
 }
 
+// Hands out each minute to whoever is still owed the most, or to the first of those.
+fn model_entitlements(minutes: Int, members: [Member]) -> List<Int> {
+  all_shares = members.sum(member => member.share)
+  indexes = List.filled_by(members.size, index => index)
+  var entitled = List<Int>.filled(members.size, 0)
+  for _ in 0..minutes {
+    next = indexes.min_by(
+      index => (entitled[index] * all_shares - minutes * members[index].share, index)
+    ) else break
+    entitled[next] += 1
+  }
+
+  entitled
+}
+
 fn conditions_of(sky: Sky) -> Conditions {
   Conditions.from_name(sky.name()) else panic("every sky has a name")
 }
@@ -156,7 +171,10 @@ fn turn_of(decision: telescope.Decision, merged: Semester) -> Turn {
 test "a merge matches the model" (heaps: List<(Minute, Count)>, members: List<Member>) {
   supply = heaps.flat_map(((minute, count)) => List.filled(count * count, minute))
   merged = semester_of(supply, members)
-  decisions = merge(merged).decisions
+  program = merge(merged)
+  decisions = program.decisions
+  expect program.balances.map(balance => balance.entitled)
+    == model_entitlements(supply.size, members)
   expect decisions.map(decision => turn_of(decision, merged)) == model(supply, members)
 
   // Whoever gets less than they asked for is told why, and nobody else is.

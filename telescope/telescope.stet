@@ -62,6 +62,8 @@ pub fn merge(semester: Semester) -> Program fails Problem {
     do_balances_add_up(result.balances, result.decisions, semester)
   }
 
+  claim if succeeds { are_entitled_by_share(result.balances, semester) }
+
   if semester.problem() is some(problem) { fail problem }
 
   Semester { regions, partners } = semester
@@ -118,7 +120,10 @@ type WholeMinutes = Decimal(0)
 // Splits the semester's minutes by share. The odd minutes go to those that rounding cost the most.
 fn entitlements(semester: Semester) -> List<Int> {
   claim result.size == semester.partners.size
-  claim result.size == 0 or result.sum() == semester.available()
+  claim result.size == 0 or result.sum() == all_minutes(semester)
+  claim every partner, minutes in result {
+    is_share_of_semester(minutes, semester.partners[partner], semester)
+  }
 
   if semester.partners.is_empty() { return [] }
   weights = semester.partners.map(partner => partner.share.units)

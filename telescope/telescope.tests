@@ -64,6 +64,21 @@ test "minutes that don't divide evenly go to the shares that rounding cost the m
   expect program.balances.map(balance => balance.entitled) == [34, 17, 9]
 }
 
+fn entitled_to(minutes: Minutes, shares: [Int]) -> List<Int> {
+  partners =
+    List.filled_by(shares.size, index => partner("{index}", semester.Weight(shares[index]), []))
+  regions = [region(:east, [(:gray_average, minutes)])]
+  merge(Semester { regions, partners }).balances.map(balance => balance.entitled)
+}
+
+test "between equal remainders, an odd minute goes to the partner that's listed first" {
+  expect entitled_to(2, [1, 1, 1]) == [1, 1, 0]
+
+  // Unlike a tie for a turn, it doesn't matter whose share is larger.
+  expect entitled_to(6, [1, 3]) == [2, 4]
+  expect entitled_to(6, [3, 1]) == [5, 1]
+}
+
 test "the largest shares and amounts don't overflow" {
   most = budget.max_hours * 60
   regions = [region(:east, Conditions.all.map(each => (each, budget.Minutes(most))))]
