@@ -39,6 +39,7 @@ spec fn are_all_considered(decisions: [Decision], partners: [Partner]) -> Bool {
 spec fn are_fair_turns(decisions: [Decision], partners: [Partner]) -> Bool {
   every turn in 0..decisions.size {
     is_least_filled(decisions[turn].partner, decisions[..turn], partners)
+      and wins_ties(decisions[turn].partner, decisions[..turn], partners)
   }
 }
 
@@ -48,6 +49,18 @@ spec fn is_least_filled(partner: Int, earlier: [Decision], partners: [Partner]) 
     if turns_of(earlier, other) < partners[other].proposals.size {
       charged_to(earlier, partner) * partners[other].share.units
         <= charged_to(earlier, other) * partners[partner].share.units
+    }
+  }
+}
+
+// Anyone waiting who was just as full had a smaller share, or an equal one and is listed later.
+spec fn wins_ties(partner: Int, earlier: [Decision], partners: [Partner]) -> Bool {
+  0 <= partner < partners.size and every other in 0..partners.size {
+    share = partners[partner].share.units
+    other_share = partners[other].share.units
+    if turns_of(earlier, other) < partners[other].proposals.size
+        and charged_to(earlier, partner) * other_share == charged_to(earlier, other) * share {
+      share > other_share or (share == other_share and partner <= other)
     }
   }
 }

@@ -13,6 +13,10 @@ spec fn is_no_fuller(a: Standing, b: Standing) -> Bool {
   a.minutes * b.share.units <= b.minutes * a.share.units
 }
 
+spec fn is_as_full(a: Standing, b: Standing) -> Bool {
+  a.minutes * b.share.units == b.minutes * a.share.units
+}
+
 // Returns the index of the partner with the least of its share filled, out of those that have a
 // proposal left. A tie goes to the larger share, and then to the partner that's listed first.
 pub fn next_partner(standings: [Standing]) -> Size? {
@@ -20,6 +24,13 @@ pub fn next_partner(standings: [Standing]) -> Size? {
   claim every other in standings {
     if other.waiting > 0 {
       result is some(next) and is_no_fuller(standings[next], other)
+    }
+  }
+
+  claim every index, other in standings {
+    if result is some(next) and other.waiting > 0 and is_as_full(standings[next], other) {
+      standings[next].share > other.share
+        or (standings[next].share == other.share and next <= index)
     }
   }
 
