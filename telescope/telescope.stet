@@ -40,6 +40,7 @@ pub fn Decision.proposal(self, semester: Semester) -> read Proposal {
 }
 
 pub fn merge(semester: Semester) -> Program fails Problem {
+  claim terminates
   claim succeeds == is_valid(semester)
   claim if succeeds { is_never_overbooked(result.decisions, semester) }
   claim if succeeds { are_all_useful(result.decisions, semester) }
@@ -76,6 +77,7 @@ pub fn merge(semester: Semester) -> Program fails Problem {
   })
 
   loop {
+    decreases standings.sum(standing => standing.waiting)
     invariant standings.size == partners.size
     invariant is_the_rest(free, decisions, regions)
     invariant every partner in 0..partners.size {
