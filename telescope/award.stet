@@ -48,6 +48,7 @@ internal fn book(regions: [Region], edit free: List<Budget>, proposal: Proposal)
     }
   }
 
+  claim total_of(free) + granted(result.grants) == total_of(old free)
   claim is_useful(result.grants, proposal, regions)
   claim took_poorest(result.grants, proposal.needs, free)
   claim got_the_most(result, proposal, regions, old free)
@@ -82,6 +83,7 @@ fn draw_targets(regions: [Region], edit free: List<Budget>, proposal: Proposal) 
     suits(result[i], proposal.targets[i], proposal.needs, regions)
   }
 
+  claim total_of(free) + granted(result) == total_of(old free)
   claim took_poorest(result, proposal.needs, free)
   claim ran_dry(result, proposal, free)
   claim granted(result) == most_possible(proposal.targets, proposal.needs, regions, old free)
@@ -99,6 +101,7 @@ fn draw_targets(regions: [Region], edit free: List<Budget>, proposal: Proposal) 
       suits(grants[i], proposal.targets[i], proposal.needs, regions)
     }
 
+    invariant total_of(free) + granted(grants) == total_of(old free)
     invariant took_poorest(grants, proposal.needs, free)
     invariant ran_dry(grants, proposal, free)
     invariant granted(grants)

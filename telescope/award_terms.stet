@@ -13,6 +13,8 @@ pub spec fn booked(grants: [Grant], region: Int, conditions: Conditions) -> Int 
 
 pub spec fn granted(grants: [Grant]) -> Int { grants.sum(grant => grant.time.total()) }
 
+pub spec fn total_of(budgets: [Budget]) -> Int { budgets.sum(budget => budget.total()) }
+
 // The target gets no more than it asked for, and only time in which it can be observed.
 pub spec fn suits(grant: Grant, target: Target, needs: Conditions, regions: [Region]) -> Bool {
   grant.time.total() <= target.minutes

@@ -12,9 +12,19 @@ pub type Minutes = Int where 0 <= it <= max_hours * 60
 // An amount of time for each of the conditions, in the order of `Conditions.all`.
 pub data Budget { minutes: [Minutes; 9] = [0; 9] }
 
-pub fn Budget.at(self, conditions: Conditions) -> Minutes { @minutes[Int(conditions)] }
+pub fn Budget.at(self, conditions: Conditions) -> Minutes {
+  claim every i, each in Conditions.all {
+    if each == conditions { result == @minutes[i] }
+  }
+
+  @minutes[Int(conditions)]
+}
 
 pub fn Budget.set(edit self, conditions: Conditions, minutes: Minutes) {
+  claim every each: Conditions {
+    @at(each) == if each == conditions { minutes } else { (old self).at(each) }
+  }
+
   @minutes[Int(conditions)] = minutes
 }
 
@@ -25,7 +35,11 @@ pub fn Budget.of(amounts: [(Conditions, Minutes)]) -> Budget {
   budget
 }
 
-pub fn Budget.total(self) -> Size { @minutes.sum() }
+pub fn Budget.total(self) -> Size {
+  claim result == Conditions.all.sum(each => @at(each))
+
+  @minutes.sum()
+}
 
 // The minutes in conditions that meet `needs`.
 pub spec fn Budget.usable(self, needs: Conditions) -> Int {
@@ -36,6 +50,7 @@ pub spec fn Budget.usable(self, needs: Conditions) -> Int {
 pub fn Budget.draw(edit self, needs: Conditions, wanted: Minutes) -> Budget {
   // No minute is made or lost, and none is taken that can't be used.
   claim every each: Conditions { result.at(each) + @at(each) == (old self).at(each) }
+  claim result.total() + @total() == (old self).total()
   claim every each: Conditions {
     if result.at(each) > 0 { each.meets(needs) }
   }

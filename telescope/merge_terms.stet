@@ -135,6 +135,12 @@ spec fn do_balances_add_up(balances: [Balance], decisions: [Decision], semester:
     and (balances.size == 0 or balances.sum(balance => balance.entitled) == all_minutes(semester))
 }
 
+// Every minute of the semester is either charged to a partner or reported as unbooked.
+spec fn is_no_minute_lost(program: Program, semester: Semester) -> Bool {
+  program.balances.sum(balance => balance.accepted) + total_of(program.unbooked)
+    == all_minutes(semester)
+}
+
 spec fn are_entitled_by_share(balances: [Balance], semester: Semester) -> Bool {
   balances.size == semester.partners.size and every partner, balance in balances {
     is_share_of_semester(balance.entitled, semester.partners[partner], semester)

@@ -25,7 +25,11 @@ pub data Proposal {
 
 pub data Target { name: Text, position: Position, minutes: Minutes }
 
-pub fn Proposal.requested(self) -> Int { @targets.sum(target => target.minutes) }
+pub fn Proposal.requested(self) -> Int {
+  claim result == asked_for(self)
+
+  @targets.sum(target => target.minutes)
+}
 
 // The least time that's worth accepting. A minimum of 0 means that any time at all is.
 pub fn Proposal.useful_minimum(self) -> Int {
@@ -38,6 +42,11 @@ pub fn Semester.available(self) -> Int { @regions.sum(region => region.available
 
 // Returns the index of the region that the position is in.
 pub fn find_region(regions: [Region], position: Position) -> Size? {
+  claim match result {
+    some(at) => at < regions.size and regions[at].area.contains(position)
+    none => every region in regions { not region.area.contains(position) }
+  }
+
   regions.find_where(region => region.area.contains(position))
 }
 

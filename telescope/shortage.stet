@@ -85,7 +85,7 @@ internal fn find_shortages(
 }
 
 fn remainders(free: Budget, needs: Conditions) -> List<Remainder> {
-  claim is_what_was_left(result, needs, free)
+  claim is_what_was_left(result, needs, free) by { cases needs }
   claim result.sum(remainder => remainder.minutes) == free.usable(needs)
 
   Conditions.all

@@ -7,7 +7,7 @@ part merge_terms
 import arrays
 import ./award {
   Award, book, booked, got_the_most, granted, has_no_use_for, is_no_more, is_told_why, is_useful,
-  less_is_no_more_use, took_poorest,
+  less_is_no_more_use, took_poorest, total_of,
 }
 import ./budget { Budget, Minutes }
 import ./conditions { Conditions }
@@ -33,7 +33,11 @@ pub data Program {
 }
 
 // This is negative for a partner that got more than its share.
-pub fn Balance.remaining(self) -> Int { @entitled - @accepted }
+pub fn Balance.remaining(self) -> Int {
+  claim @accepted + result == @entitled
+
+  @entitled - @accepted
+}
 
 pub fn Decision.proposal(self, semester: Semester) -> read Proposal {
   semester.partners[@partner].proposals[@rank]
@@ -64,6 +68,7 @@ pub fn merge(semester: Semester) -> Program fails Problem {
   }
 
   claim if succeeds { are_entitled_by_share(result.balances, semester) }
+  claim if succeeds { is_no_minute_lost(result, semester) }
 
   if semester.problem() is some(problem) { fail problem }
 
@@ -87,6 +92,7 @@ pub fn merge(semester: Semester) -> Program fails Problem {
           == partners[partner].proposals.size
     }
 
+    invariant standings.sum(standing => standing.minutes) + total_of(free) == all_minutes(semester)
     invariant are_all_useful(decisions, semester)
     invariant are_in_rank_order(decisions)
     invariant are_fair_turns(decisions, partners)
