@@ -1,12 +1,13 @@
 // Reads a semester from JSON, where time is in hours.
 import json { Json }
-import telescope/budget { Budget }
+import telescope/budget { Budget, max_items }
 import telescope/conditions { Conditions, Moon, Seeing }
 import telescope/hours { Hours, minutes_down, minutes_up }
 import telescope/semester { Partner, Proposal, Region, Semester, Share, Target }
 import telescope/sky { Area, Declination, Position, RightAscension }
 
 data SemesterEntry is Json { regions: List<RegionEntry>, partners: List<PartnerEntry> }
+  where regions.size <= max_items
 
 data RegionEntry {
   name: Text,
@@ -32,7 +33,7 @@ data ProposalEntry {
   seeing: Seeing,
   minimum_hours: Hours?,
   targets: List<TargetEntry>,
-}
+} where targets.size <= max_items
 
 data TargetEntry { name: Text, ra: RightAscension, dec: Declination, hours: Hours }
 

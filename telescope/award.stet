@@ -4,7 +4,7 @@ pub module
 
 part award_terms
 
-import ./budget { Budget }
+import ./budget { Budget, max_items }
 import ./conditions { Conditions }
 import ./semester { Proposal, Region, Target, asked_for, find_region, least_useful }
 import ./shortage { Shortage, explains, find_shortages, is_outside, is_short, wanted_in }
@@ -16,7 +16,7 @@ pub data Award {
   grants: List<Grant>,        // One for each target, in order, or none at all if it was rejected.
   obtainable: Int,            // The minutes that could be found for it, even if they were too few.
   shortages: List<Shortage>,  // Why that's less than it asked for, if it is.
-}
+} where grants.size <= max_items
 
 pub type Verdict = accepted | partial | rejected
 

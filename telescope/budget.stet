@@ -7,6 +7,10 @@ import ./conditions { Conditions }
 // This is over a century. It's only here so that no total of such amounts can overflow.
 pub const max_hours = 1_000_000
 
+// The most regions in a semester, or targets in a proposal. A list this long would fill hundreds of
+// gigabytes, and a total over one that's twice as long could overflow.
+pub const max_items = 10_000_000_000
+
 pub type Minutes = Int where 0 <= it <= max_hours * 60
 
 // An amount of time for each of the conditions, in the order of `Conditions.all`.
@@ -37,6 +41,7 @@ pub fn Budget.of(amounts: [(Conditions, Minutes)]) -> Budget {
 
 pub fn Budget.total(self) -> Size {
   claim result == Conditions.all.sum(each => @at(each))
+  claim result <= 9 * max_hours * 60
 
   @minutes.sum()
 }

@@ -2,7 +2,7 @@
 
 pub module
 
-import ./budget { Budget, Minutes }
+import ./budget { Budget, Minutes, max_items }
 import ./conditions { Conditions }
 import ./sky { Area, Position }
 
@@ -10,7 +10,7 @@ import ./sky { Area, Position }
 pub type Weight = Decimal(6)
 pub type Share = Weight where it > 0, "must be above 0"
 
-pub data Semester { regions: List<Region>, partners: List<Partner> }
+pub data Semester { regions: List<Region>, partners: List<Partner> } where regions.size <= max_items
 pub data Region { name: Text, area: Area, available: Budget }
 
 // The proposals are in the partner's own order, best first.
@@ -21,7 +21,7 @@ pub data Proposal {
   needs: Conditions,         // The poorest moonlight and seeing that will do.
   targets: List<Target>,     // When time is short, the earlier ones get it.
   minimum: Minutes? = none,  // Without one, only the whole request is useful.
-}
+} where targets.size <= max_items
 
 pub data Target { name: Text, position: Position, minutes: Minutes }
 

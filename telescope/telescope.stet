@@ -2,6 +2,9 @@
 
 pub module
 
+must only panic explicitly
+must terminate
+
 part merge_terms
 
 import arrays
@@ -9,7 +12,7 @@ import ./award {
   Award, book, booked, got_the_most, granted, has_no_use_for, is_no_more, is_told_why, is_useful,
   less_is_no_more_use, took_poorest, total_of,
 }
-import ./budget { Budget, Minutes }
+import ./budget { Budget, Minutes, max_hours, max_items }
 import ./conditions { Conditions }
 import ./semester {
   Partner, Problem, Proposal, Region, Semester, asked_for, is_valid, least_useful,
@@ -24,7 +27,7 @@ pub data Decision { partner: Size, rank: Size, award: Award }
 pub data Balance {
   entitled: Int,  // Its share of all the time in the semester.
   accepted: Int,  // What its proposals got.
-}
+} where entitled >= 0 and accepted >= 0
 
 pub data Program {
   decisions: List<Decision>,  // One for each proposal, in the order that they were considered.
@@ -40,11 +43,14 @@ pub fn Balance.remaining(self) -> Int {
 }
 
 pub fn Decision.proposal(self, semester: Semester) -> read Proposal {
+  require @partner < semester.partners.size, @rank < semester.partners[@partner].proposals.size
+
   semester.partners[@partner].proposals[@rank]
 }
 
 pub fn merge(semester: Semester) -> Program fails Problem {
   claim terminates
+  claim never panics
   claim succeeds == is_valid(semester)
   claim if succeeds { is_never_overbooked(result.decisions, semester) }
   claim if succeeds { are_all_useful(result.decisions, semester) }
@@ -93,6 +99,7 @@ pub fn merge(semester: Semester) -> Program fails Problem {
     }
 
     invariant standings.sum(standing => standing.minutes) + total_of(free) == all_minutes(semester)
+    invariant every standing in standings { standing.minutes >= 0 }
     invariant are_all_useful(decisions, semester)
     invariant are_in_rank_order(decisions)
     invariant are_fair_turns(decisions, partners)
@@ -108,6 +115,9 @@ pub fn merge(semester: Semester) -> Program fails Problem {
     spec before = free
     award = book(regions, edit free, partners[partner].proposals[rank])
     proof still_nothing_wasted(before, free, decisions, semester)
+    prove all_minutes(semester) <= max_items * 9 * max_hours * 60
+    prove standings[partner].minutes <= standings.sum(standing => standing.minutes)
+    prove total_of(free) >= 0
     standings[partner].minutes += award.minutes()
     standings[partner].waiting -= 1
     decisions.push(Decision { partner, rank, award })
@@ -115,10 +125,18 @@ pub fn merge(semester: Semester) -> Program fails Problem {
   }
 
   entitled = entitlements(semester)
-  balances = List.filled_by(partners.size, partner => Balance {
-    entitled: entitled[partner],
-    accepted: standings[partner].minutes,
-  })
+  var balances = List<Balance>()
+  for partner, standing in standings {
+    invariant balances.size == partner and every i, balance in balances {
+      balance.entitled == entitled[i] and balance.accepted == standings[i].minutes
+    }
+
+    invariant balances.sum(balance => balance.entitled) == entitled[..partner].sum()
+    invariant balances.sum(balance => balance.accepted)
+      == standings[..partner].sum(each => each.minutes)
+
+    balances.push(Balance { entitled: entitled[partner], accepted: standing.minutes })
+  }
 
   Program { decisions, balances, unbooked: free }
 }
