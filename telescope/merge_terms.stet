@@ -142,17 +142,11 @@ spec fn is_no_minute_lost(program: Program, semester: Semester) -> Bool {
 }
 
 spec fn are_entitled_by_share(balances: [Balance], semester: Semester) -> Bool {
-  balances.size == semester.partners.size and every partner, balance in balances {
-    is_share_of_semester(balance.entitled, semester.partners[partner], semester)
-  }
-}
-
-// These minutes are less than one away from the partner's exact share.
-spec fn is_share_of_semester(minutes: Int, partner: Partner, semester: Semester) -> Bool {
-  all_shares = semester.partners.sum(each => each.share.units)
-  (minutes - 1) * all_shares
-    < all_minutes(semester) * partner.share.units
-    < (minutes + 1) * all_shares
+  is_fair_split(
+    balances.map(balance => balance.entitled),
+    all_minutes(semester),
+    semester.partners.map(partner => partner.share),
+  )
 }
 
 spec fn all_minutes(semester: Semester) -> Int {

@@ -2,7 +2,7 @@
 
 pub module
 
-must only panic explicitly
+must not panic
 must terminate
 
 part merge_terms
@@ -17,6 +17,7 @@ import ./conditions { Conditions }
 import ./semester {
   Partner, Problem, Proposal, Region, Semester, asked_for, is_valid, least_useful,
 }
+import ./shares { is_fair_split, split }
 import ./shortage { explains }
 import ./turns { Standing, next_partner }
 
@@ -141,19 +142,14 @@ pub fn merge(semester: Semester) -> Program fails Problem {
   Program { decisions, balances, unbooked: free }
 }
 
-type WholeMinutes = Decimal(0)
-
-// Splits the semester's minutes by share. The odd minutes go to those that rounding cost the most.
 fn entitlements(semester: Semester) -> List<Int> {
-  claim result.size == semester.partners.size
   claim result.size == 0 or result.sum() == all_minutes(semester)
-  claim every partner, minutes in result {
-    is_share_of_semester(minutes, semester.partners[partner], semester)
-  }
+  claim is_fair_split(
+    result,
+    all_minutes(semester),
+    semester.partners.map(partner => partner.share),
+  )
 
   if semester.partners.is_empty() { return [] }
-  weights = semester.partners.map(partner => partner.share.units)
-  parts =
-    WholeMinutes(semester.available()).split_by_weights(weights) else panic("shares are above 0")
-  parts.map(minutes => minutes.units)
+  split(semester.available(), semester.partners.map(partner => partner.share))
 }
