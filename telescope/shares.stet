@@ -1,5 +1,8 @@
 // Splits whole minutes in proportion to shares. Decimal's `split_by_weights` gives the same parts,
 // but doesn't claim who gets the odd minutes, and can't be called under `must not panic`.
+
+must not panic
+
 import ./semester { Share }
 
 // Rounds each part down, and gives the odd minutes to those that lost the most by it, or to the
