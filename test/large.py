@@ -1,18 +1,24 @@
 #!/usr/bin/env python3
 # Merges an oversubscribed semester, far larger than a real one, with the built program. Then it
-# replays the printed decisions against the input in exact arithmetic, which also checks the
-# reading, rounding and writing that the library's claims don't cover.
+# works out the whole program again in exact arithmetic and compares every field, which also checks
+# the reading and writing that the library's claims don't cover.
 import json
 import math
 import os
 import random
 import subprocess
 import sys
+from collections import Counter
 from fractions import Fraction
 
 PROPOSALS = int(sys.argv[1]) if len(sys.argv) > 1 else 20_000
 MOONS = ["bright", "gray", "dark"]
 SEEINGS = ["poor", "average", "steady"]
+ORDER = [
+    ("bright", "poor"), ("bright", "average"), ("gray", "poor"),
+    ("bright", "steady"), ("gray", "average"), ("dark", "poor"),
+    ("gray", "steady"), ("dark", "average"), ("dark", "steady"),
+]
 rng = random.Random(1)
 
 
@@ -61,37 +67,75 @@ free = {
 }
 total = sum(free.values())
 waiting = {name: partner["proposals"][::-1] for name, partner in partners.items()}
+shares = {name: partner["share"] for name, partner in partners.items()}
 got = dict.fromkeys(partners, 0)
 
+
+def amount(sky, count):
+    return {"moon": sky[0], "seeing": sky[1], "minutes": count}
+
+
+# Works out every field of a proposal's decision, and books it.
+def decide(partner, proposal):
+    skies = [sky for sky in ORDER if MOONS.index(sky[0]) >= MOONS.index(proposal["moon"])
+             and SEEINGS.index(sky[1]) >= SEEINGS.index(proposal["seeing"])]
+    wanted, taken, bookings = Counter(), Counter(), []
+    for target in proposal["targets"]:
+        region, missing, time = region_of(target), math.ceil(minutes(target["hours"])), []
+        wanted[region] += missing
+        for sky in skies:
+            count = min(missing, free[(region, *sky)] - taken[(region, *sky)])
+            if count > 0:
+                time.append(amount(sky, count))
+                taken[(region, *sky)] += count
+                missing -= count
+        bookings.append({"target": target["name"], "region": region, "time": time})
+
+    shortages = [
+        {"region": region, "wanted_minutes": count,
+         "left": [amount(sky, free[(region, *sky)]) for sky in skies]}
+        for region, count in wanted.items() if count > sum(free[(region, *sky)] for sky in skies)
+    ]
+    requested, found = sum(wanted.values()), sum(taken.values())
+    minimum = math.ceil(minutes(proposal["minimum_hours"]))
+    accepted = found if found >= minimum else 0
+    if accepted:
+        for slot, count in taken.items():
+            free[slot] -= count
+
+    return {
+        "partner": partner, "proposal": proposal["name"],
+        "verdict": "accepted" if accepted == requested else "partial" if accepted else "rejected",
+        "requested_minutes": requested, "minimum_minutes": minimum, "found_minutes": found,
+        "accepted_minutes": accepted, "accepted_hours": accepted / 60,
+        "bookings": bookings if accepted else [], "shortages": shortages,
+    }
+
+
 for decision in program["decisions"]:
-    name = decision["partner"]
-    assert all(got[name] * partners[other]["share"] <= got[other] * partners[name]["share"]
-               for other in partners if waiting[other]), decision
-    proposal = waiting[name].pop()
-    assert proposal["name"] == decision["proposal"], decision
+    name = min((name for name in partners if waiting[name]),
+               key=lambda name: (Fraction(got[name], shares[name]), -shares[name]))
+    expected = decide(name, waiting[name].pop())
+    assert decision == expected, (decision, expected)
     assert bool(decision["shortages"]) == (decision["verdict"] != "accepted"), decision
-    for shortage in decision["shortages"]:
-        assert sum(left["minutes"] for left in shortage["left"]) < shortage["wanted_minutes"]
-        for left in shortage["left"]:
-            assert left["minutes"] == free[shortage["region"], left["moon"], left["seeing"]]
-
-    booked = 0
-    for target, booking in zip(proposal["targets"], decision["bookings"]):
-        assert booking["region"] == region_of(target), decision
-        for time in booking["time"]:
-            assert MOONS.index(time["moon"]) >= MOONS.index(proposal["moon"]), decision
-            assert SEEINGS.index(time["seeing"]) >= SEEINGS.index(proposal["seeing"]), decision
-            free[booking["region"], time["moon"], time["seeing"]] -= time["minutes"]
-            booked += time["minutes"]
-
-    assert booked == decision["accepted_minutes"], decision
-    assert booked == 0 or booked >= minutes(proposal["minimum_hours"]), decision
-    got[name] += booked
+    got[name] += decision["accepted_minutes"]
 
 assert min(free.values()) >= 0 and not any(waiting.values())
 assert {each["verdict"] for each in program["decisions"]} == {"accepted", "partial", "rejected"}
-assert {each["partner"]: each["accepted_minutes"] for each in program["balances"]} == got
-shares = sum(partner["share"] for partner in partners.values())
-for balance in program["balances"]:
-    exact = Fraction(total * partners[balance["partner"]]["share"], shares)
-    assert abs(balance["entitled_minutes"] - exact) < 1, balance
+
+exact = {name: Fraction(total * share, sum(shares.values())) for name, share in shares.items()}
+entitled = {name: math.floor(exact[name]) for name in partners}
+by_loss = sorted(partners, key=lambda name: entitled[name] - exact[name])
+for name in by_loss[:total - sum(entitled.values())]:
+    entitled[name] += 1
+
+assert program["balances"] == [
+    {"partner": name, "entitled_minutes": entitled[name], "accepted_minutes": got[name],
+     "balance_minutes": entitled[name] - got[name]}
+    for name in partners
+]
+assert program["unbooked"] == [
+    {"region": name,
+     "time": [amount(sky, free[(name, *sky)]) for sky in ORDER if free[(name, *sky)]]}
+    for name in (region["name"] for region in regions)
+]
