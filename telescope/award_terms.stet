@@ -139,12 +139,6 @@ pub proof fn less_is_no_more_use(
   prove every region in 0..after.size {
     0 <= after[region].usable(proposal.needs) <= before[region].usable(proposal.needs)
   }
-
-  sum_le(
-    range_list(0, regions.size),
-    region => most_from(region, proposal.targets, proposal.needs, regions, after),
-    region => most_from(region, proposal.targets, proposal.needs, regions, before),
-  )
 }
 
 // A target only changes the most that's possible in its own region.
@@ -203,12 +197,6 @@ proof fn wants_add_up(targets: [Target], regions: [Region]) {
         region => wanted_in(region, targets, regions),
         region => wanted_in(region, earlier, regions),
       )
-    } else {
-      sum_same(
-        indexes,
-        region => wanted_in(region, targets, regions),
-        region => wanted_in(region, earlier, regions),
-      )
     }
   }
 }
@@ -233,17 +221,8 @@ proof fn short_unless_all_fits(
   )
   prove most + missing + wanted_outside(targets, regions) == asked_for(proposal)
   prove missing >= 0 and wanted_outside(targets, regions) >= 0
-  if shortages.first() is some(shortage) {
-    match shortage {
-      :outside_regions(_) => { prove wanted_outside(targets, regions) > 0 }
-      :exhausted(exhausted) => {
-        prove indexes[exhausted.region] == exhausted.region
-        prove missing > 0
-      }
-    }
-  } else {
-    prove every region in indexes { not is_short(region, proposal, regions, free) }
-    prove missing == 0
-    prove wanted_outside(targets, regions) == 0
+  prove if shortages.size == 0 { missing == 0 }
+  if shortages.first() is some(:exhausted(exhausted)) {
+    prove indexes[exhausted.region] == exhausted.region
   }
 }

@@ -86,11 +86,6 @@ fn regions_problem(regions: [Region]) -> Problem? {
 
   var names = Set<Text>()
   for index, region in regions {
-    invariant are_valid_regions(regions[..index])
-    invariant every name: Text {
-      names.has(name) == regions[..index].any(each => each.name == name)
-    }
-
     if not names.add(region.name) { return :repeated_region(region.name) }
     if region.area.is_empty() { return :empty_region(region.name) }
 
@@ -108,7 +103,6 @@ fn partners_problem(partners: [Partner]) -> Problem? {
 
   var partner_names = Set<Text>(), proposal_names = Set<Text>()
   for done, partner in partners {
-    invariant are_valid_partners(partners[..done])
     invariant every name: Text {
       partner_names.has(name) == partners[..done].any(each => each.name == name)
     }
@@ -119,7 +113,6 @@ fn partners_problem(partners: [Partner]) -> Problem? {
 
     if not partner_names.add(partner.name) { return :repeated_partner(partner.name) }
     for rank, proposal in partner.proposals {
-      invariant are_valid_proposals(partner.proposals[..rank], partners[..done])
       invariant every name: Text {
         proposal_names.has(name)
           == (lists(partner.proposals[..rank], name)

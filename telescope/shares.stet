@@ -5,6 +5,10 @@ must not panic
 
 import ./semester { Share }
 
+// A part's place in the queue for odd minutes: how far it's over its exact share, which is 0 or
+// less once it's rounded down, and then its index. The first is scaled by the total of the shares.
+type Place = (i128, Int)
+
 // Rounds each part down, and gives the odd minutes to those that lost the most by it, or to the
 // earlier of two that lost the same.
 pub fn split(minutes: Int, shares: [Share]) -> List<Int> {
@@ -13,10 +17,8 @@ pub fn split(minutes: Int, shares: [Share]) -> List<Int> {
 
   whole = shares.sum(share => i128(share.units))
   prove whole == all_units(shares)
-  prove every share in shares { 0 < share.units <= whole }
-  var parts = List<Int>(), places = List<(i128, Int)>(), odd = minutes
+  var parts = List<Int>(), places = List<Place>(), odd = minutes
   for index, share in shares {
-    invariant parts.size == index and places.size == index
     invariant every i in 0..index {
       0 <= parts[i] <= minutes
         and places[i].1 == i
@@ -24,33 +26,23 @@ pub fn split(minutes: Int, shares: [Share]) -> List<Int> {
         and places[i].0 == parts[i] * whole - minutes * shares[i].units
     }
 
-    invariant odd == minutes - parts.sum()
     invariant places.sum(place => place.0)
       == parts.sum() * whole - minutes * all_units(shares[..index])
     invariant 0 <= odd <= minutes
 
     exact = i128(minutes) * i128(share.units)
     part = Int(exact / whole)
-    prove all_units(shares[..index + 1]) <= whole
-    prove (parts.sum() + part) * whole <= minutes * all_units(shares[..index + 1])
-    prove parts.sum() + part <= minutes
     parts.push(part)
     places.push((-(exact % whole), index))
     odd -= part
   }
 
-  prove places.sum(place => place.0) == -odd * whole
   proof losses_bound_odd_minutes(places, whole, odd)
   queue = places.sorted()
   first_to_miss = queue[odd]
   proof comes_after(places, queue, odd)
   spec rounded_down = parts
   for index, place in places {
-    invariant parts.size == shares.size
-    invariant every i in 0..parts.size {
-      parts[i] == rounded_down[i] + if i < index and places[i] < first_to_miss { 1 } else { 0 }
-    }
-
     invariant parts.sum()
       == rounded_down.sum() + places[..index].count(each => each < first_to_miss)
 
@@ -87,23 +79,17 @@ spec fn are_odd_minutes_fair(parts: [Int], minutes: Int, shares: [Share]) -> Boo
 
 spec fn all_units(shares: [Share]) -> Int { shares.sum(share => share.units) }
 
-proof fn losses_bound_odd_minutes(places: [(i128, Int)], whole: Int, odd: Int) {
+// Each part lost less than a minute, so there are no more odd minutes than parts that lost some.
+proof fn losses_bound_odd_minutes(places: [Place], whole: Int, odd: Int) {
   require whole > 0, places.size > 0, places.sum(place => place.0) == -odd * whole
   require every place in places { -whole < place.0 <= 0 }
   claim odd < places.size and odd <= places.count(place => place.0 < 0)
 
-  sum_bounds(places, place => place.0, 1 - whole, 0)
   sum_le(places, place => if place.0 < 0 { -whole } else { 0 }, place => place.0)
-  sum_scaled(
-    places,
-    -whole,
-    place => if place.0 < 0 { 1 } else { 0 },
-    place => if place.0 < 0 { -whole } else { 0 },
-  )
-  prove places.sum(place => if place.0 < 0 { 1 } else { 0 }) == places.count(place => place.0 < 0)
 }
 
-proof fn comes_after(places: [(i128, Int)], queue: [(i128, Int)], at: Int) {
+// No two places are equal, so exactly `at` of them come before the one that's sorted there.
+proof fn comes_after(places: [Place], queue: [Place], at: Int) {
   require 0 <= at < queue.size, is_permutation(places, queue), queue.is_sorted()
   require every i, place in places { place.1 == i }
   claim places.count(place => place < queue[at]) == at
@@ -114,6 +100,5 @@ proof fn comes_after(places: [(i128, Int)], queue: [(i128, Int)], at: Int) {
   }
 
   permutation_distinct(places, queue, place => place.1)
-  prove every i in 0..queue.size { (queue[i] < queue[at]) == (i < at) }
   prove queue.count(place => place < queue[at]) == at
 }

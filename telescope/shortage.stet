@@ -39,11 +39,6 @@ internal fn find_shortages(
       shortage is :outside_regions(at) and at < index and is_outside(targets[at], regions)
     }
 
-    invariant every at in 0..index {
-      if is_outside(targets[at], regions) { names_target(shortages, at) }
-    }
-
-    invariant are_in_order(shortages, targets, regions)
     invariant is_tally(wanted_by_region, targets, index, regions)
 
     if target.minutes == 0 { continue }
@@ -56,9 +51,6 @@ internal fn find_shortages(
   entries = wanted_by_region.entry_list()
   for done, entry in entries {
     invariant every shortage in shortages { is_real(shortage, proposal, regions, free) }
-    invariant every at, target in targets {
-      if is_outside(target, regions) { names_target(shortages, at) }
-    }
 
     invariant every at in 0..done {
       if is_short(entries[at].key, proposal, regions, free) {
@@ -66,7 +58,6 @@ internal fn find_shortages(
       }
     }
 
-    invariant are_in_order(shortages, targets, regions)
     invariant every shortage in shortages {
       every at in done..entries.size {
         place_of(shortage, targets, regions)

@@ -116,9 +116,12 @@ pub fn merge(semester: Semester) -> Program fails Problem {
     spec before = free
     award = book(regions, edit free, partners[partner].proposals[rank])
     proof still_nothing_wasted(before, free, decisions, semester)
+
+    // A partner's minutes can't overflow, since they're a part of the semester's.
     prove all_minutes(semester) <= max_items * 9 * max_hours * 60
     prove standings[partner].minutes <= standings.sum(standing => standing.minutes)
     prove total_of(free) >= 0
+    prove standings[partner].minutes + granted(award.grants) <= all_minutes(semester)
     standings[partner].minutes += award.minutes()
     standings[partner].waiting -= 1
     decisions.push(Decision { partner, rank, award })
@@ -131,10 +134,6 @@ pub fn merge(semester: Semester) -> Program fails Problem {
     invariant balances.size == partner and every i, balance in balances {
       balance.entitled == entitled[i] and balance.accepted == standings[i].minutes
     }
-
-    invariant balances.sum(balance => balance.entitled) == entitled[..partner].sum()
-    invariant balances.sum(balance => balance.accepted)
-      == standings[..partner].sum(each => each.minutes)
 
     balances.push(Balance { entitled: entitled[partner], accepted: standing.minutes })
   }
