@@ -23,7 +23,7 @@
 6. A proposal is only cut or rejected when the time that it could use has run out, and it's told
    which conditions those were.
 7. The balances add up: each partner is charged what its proposals got, and the shares come to the
-   whole semester.
+   whole semester, each to within a minute of its exact part.
 
 ## Other rules
 
@@ -46,6 +46,6 @@
   even if its share is smaller. Turns go by the exact shares.
 - A semester is refused if regions overlap or cover no sky, if two regions, partners or proposals
   have exactly the same name, or if a proposal asks for no time or for less than its minimum.
-- A share is above 0, with at most six decimal places. One figure of hours is at most a million, and a
-  list of regions or targets has at most ten billion, so that totals can't overflow.
+- A share is above 0, with at most six decimal places. One figure of hours is at most a million, and
+  a list of regions or targets has at most ten billion, so that totals can't overflow.
 - An unknown field in the JSON is refused, so that a misspelling can't change who gets time.
