@@ -162,7 +162,17 @@ spec fn proposal_of(decision: Decision, semester: Semester) -> Proposal? {
 spec fn free_after(decisions: [Decision], regions: [Region]) -> [Budget] {
   opaque
   range_list(0, regions.size).map(region => Budget {
-    minutes: arrays.map(Conditions.all, each => left_after(decisions, regions, region, each)),
+    minutes: [
+      left_after(decisions, regions, region, :bright_poor),
+      left_after(decisions, regions, region, :bright_average),
+      left_after(decisions, regions, region, :gray_poor),
+      left_after(decisions, regions, region, :bright_steady),
+      left_after(decisions, regions, region, :gray_average),
+      left_after(decisions, regions, region, :dark_poor),
+      left_after(decisions, regions, region, :gray_steady),
+      left_after(decisions, regions, region, :dark_average),
+      left_after(decisions, regions, region, :dark_steady),
+    ],
   })
 }
 

@@ -7,7 +7,6 @@ must terminate
 
 part merge_terms
 
-import arrays
 import ./award {
   Award, book, booked, got_the_most, granted, has_no_use_for, is_no_more, is_told_why, is_useful,
   less_is_no_more_use, took_poorest, total_of,
