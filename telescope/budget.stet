@@ -34,6 +34,9 @@ pub fn Budget.set(edit self, conditions: Conditions, minutes: Minutes) {
 
 // Conditions that aren't listed get no time.
 pub fn Budget.of(amounts: [(Conditions, Minutes)]) -> Budget {
+  claim every amount in amounts { result.at(amount.0) == amount.1 }
+  claim every each: Conditions { result.at(each) == 0 or amounts.any(amount => amount.0 == each) }
+
   var budget = Budget {}
   for (conditions, minutes) in amounts { budget.set(conditions, minutes) }
   budget
