@@ -49,3 +49,5 @@
 - A share is above 0, with at most six decimal places. One figure of hours is at most a million, and
   a list of regions or targets has at most ten billion, so that totals can't overflow.
 - An unknown field in the JSON is refused, so that a misspelling can't change who gets time.
+- A region's time in one set of conditions is given once. A repeat in the JSON is refused, and one
+  in `Budget.of` is a caller's mistake, which panics.

@@ -32,10 +32,17 @@ pub fn Budget.set(edit self, conditions: Conditions, minutes: Minutes) {
   @minutes[Int(conditions)] = minutes
 }
 
-// Conditions that aren't listed get no time.
+// Conditions that aren't listed get no time. None may be listed twice, since adding the two could
+// overbook the telescope, and keeping one could lose time.
 pub fn Budget.of(amounts: [(Conditions, Minutes)]) -> Budget {
+  require every later in 0..amounts.size {
+    every earlier in 0..later { amounts[earlier].0 != amounts[later].0 }
+  }
+
   claim every amount in amounts { result.at(amount.0) == amount.1 }
-  claim every each: Conditions { result.at(each) == 0 or amounts.any(amount => amount.0 == each) }
+  claim every each: Conditions {
+    result.at(each) == 0 or amounts.any(amount => amount.0 == each)
+  }
 
   var budget = Budget {}
   for (conditions, minutes) in amounts { budget.set(conditions, minutes) }
