@@ -51,6 +51,7 @@ internal fn book(regions: [Region], edit free: List<Budget>, proposal: Proposal)
   claim total_of(free) + granted(result.grants) == total_of(old free)
   claim is_useful(result.grants, proposal, regions)
   claim took_poorest(result.grants, proposal.needs, free)
+  claim served_in_order(result.grants, proposal)
   claim got_the_most(result, proposal, regions, old free)
   claim explains(result.shortages, proposal, regions, old free)
   claim is_told_why(result, proposal)
@@ -85,6 +86,7 @@ fn draw_targets(regions: [Region], edit free: List<Budget>, proposal: Proposal) 
 
   claim total_of(free) + granted(result) == total_of(old free)
   claim took_poorest(result, proposal.needs, free)
+  claim served_in_order(result, proposal)
   claim ran_dry(result, proposal, free)
   claim granted(result) == most_possible(proposal.targets, proposal.needs, regions, old free)
 
@@ -103,6 +105,7 @@ fn draw_targets(regions: [Region], edit free: List<Budget>, proposal: Proposal) 
 
     invariant total_of(free) + granted(grants) == total_of(old free)
     invariant took_poorest(grants, proposal.needs, free)
+    invariant served_in_order(grants, proposal)
     invariant ran_dry(grants, proposal, free)
     invariant granted(grants)
       == most_possible(proposal.targets[..done], proposal.needs, regions, old free)

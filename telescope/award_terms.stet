@@ -97,6 +97,17 @@ pub spec fn took_poorest(grants: [Grant], needs: Conditions, free: [Budget]) -> 
   }
 }
 
+// A target only gets time once every earlier target in its region has all that it asked for.
+pub spec fn served_in_order(grants: [Grant], proposal: Proposal) -> Bool {
+  grants.size <= proposal.targets.size and every later in 0..grants.size {
+    every earlier in 0..later {
+      if grants[later].time.total() > 0 and grants[earlier].region == grants[later].region {
+        grants[earlier].time.total() == proposal.targets[earlier].minutes
+      }
+    }
+  }
+}
+
 // A target is only left short once all that it could use is gone from its region.
 spec fn ran_dry(grants: [Grant], proposal: Proposal, free: [Budget]) -> Bool {
   grants.size <= proposal.targets.size and every i, grant in grants {

@@ -77,6 +77,14 @@ spec fn all_took_poorest(decisions: [Decision], semester: Semester) -> Bool {
   }
 }
 
+// When a proposal's time ran short in a region, its earlier targets there got it.
+spec fn all_served_in_order(decisions: [Decision], semester: Semester) -> Bool {
+  every decision in decisions {
+    proposal_of(decision, semester) is some(proposal)
+      and served_in_order(decision.award.grants, proposal)
+  }
+}
+
 // A proposal was only cut or rejected if the earlier turns hadn't left it the time.
 spec fn all_got_the_most(decisions: [Decision], semester: Semester) -> Bool {
   every turn, decision in decisions {

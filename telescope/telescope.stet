@@ -9,7 +9,7 @@ part merge_terms
 
 import ./award {
   Award, book, booked, got_the_most, granted, has_no_use_for, is_no_more, is_told_why, is_useful,
-  less_is_no_more_use, took_poorest, total_of,
+  less_is_no_more_use, served_in_order, took_poorest, total_of,
 }
 import ./budget { Budget, Minutes, max_hours, max_items }
 import ./conditions { Conditions }
@@ -58,6 +58,7 @@ pub fn merge(semester: Semester) -> Program fails Problem {
   claim if succeeds { are_all_considered(result.decisions, semester.partners) }
   claim if succeeds { are_fair_turns(result.decisions, semester.partners) }
   claim if succeeds { all_took_poorest(result.decisions, semester) }
+  claim if succeeds { all_served_in_order(result.decisions, semester) }
   claim if succeeds { all_got_the_most(result.decisions, semester) }
   claim if succeeds { are_all_explained(result.decisions, semester) }
   claim if succeeds { are_all_told_why(result.decisions, semester) }
@@ -104,6 +105,7 @@ pub fn merge(semester: Semester) -> Program fails Problem {
     invariant are_in_rank_order(decisions)
     invariant are_fair_turns(decisions, partners)
     invariant all_took_poorest(decisions, semester)
+    invariant all_served_in_order(decisions, semester)
     invariant all_got_the_most(decisions, semester)
     invariant are_all_explained(decisions, semester)
     invariant are_all_told_why(decisions, semester)
