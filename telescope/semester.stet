@@ -77,15 +77,21 @@ pub Problem is Shown {
 // Returns the first problem found, or none if the semester can be merged.
 pub fn Semester.problem(self) -> Problem? {
   claim (result is none) == is_valid(self)
+  claim if result is some(problem) { has_problem(self, problem) }
 
   regions_problem(@regions) else partners_problem(@partners)
 }
 
 fn regions_problem(regions: [Region]) -> Problem? {
   claim (result is none) == are_valid_regions(regions)
+  claim if result is some(problem) { regions_have(regions, problem) }
 
   var names = Set<Text>()
   for index, region in regions {
+    invariant every name: Text {
+      names.has(name) == regions[..index].any(each => each.name == name)
+    }
+
     if not names.add(region.name) { return :repeated_region(region.name) }
     if region.area.is_empty() { return :empty_region(region.name) }
 
@@ -100,6 +106,7 @@ fn regions_problem(regions: [Region]) -> Problem? {
 
 fn partners_problem(partners: [Partner]) -> Problem? {
   claim (result is none) == are_valid_partners(partners)
+  claim if result is some(problem) { partners_have(partners, problem) }
 
   var partner_names = Set<Text>(), proposal_names = Set<Text>()
   for done, partner in partners {
@@ -170,6 +177,54 @@ spec fn are_valid_proposals(proposals: [Proposal], earlier_partners: [Partner]) 
 
 spec fn lists(proposals: [Proposal], name: Text) -> Bool {
   proposals.any(proposal => proposal.name == name)
+}
+
+// The problem is a real one, and the names in it are of what's at fault.
+pub spec fn has_problem(semester: Semester, problem: Problem) -> Bool {
+  regions_have(semester.regions, problem) or partners_have(semester.partners, problem)
+}
+
+spec fn regions_have(regions: [Region], problem: Problem) -> Bool {
+  any index, region in regions {
+    match problem {
+      :repeated_region(name) =>
+        region.name == name and regions[..index].any(earlier => earlier.name == name)
+      :empty_region(name) => region.name == name and region.area.is_empty()
+      :overlapping_regions(first, second) => region.name == second
+        and any earlier in regions[..index] {
+          earlier.name == first and earlier.area.overlaps(region.area)
+        }
+      else => false
+    }
+  }
+}
+
+spec fn partners_have(partners: [Partner], problem: Problem) -> Bool {
+  any index, partner in partners {
+    match problem {
+      :repeated_partner(name) =>
+        partner.name == name and partners[..index].any(earlier => earlier.name == name)
+      else => proposals_have(partner.proposals, partners[..index], problem)
+    }
+  }
+}
+
+spec fn proposals_have(
+  proposals: [Proposal],
+  earlier_partners: [Partner],
+  problem: Problem,
+) -> Bool {
+  any rank, proposal in proposals {
+    match problem {
+      :repeated_proposal(name) => proposal.name == name
+        and (lists(proposals[..rank], name)
+          or earlier_partners.any(earlier => lists(earlier.proposals, name)))
+      :nothing_requested(name) => proposal.name == name and asked_for(proposal) == 0
+      :minimum_above_request(name) =>
+        proposal.name == name and (proposal.minimum else 0) > asked_for(proposal)
+      else => false
+    }
+  }
 }
 
 // In a valid semester, a target's region is the only one that it's in.

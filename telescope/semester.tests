@@ -37,6 +37,17 @@ test "a proposal has to ask for some time, and for at least its minimum" {
   expect problem_with_proposal([20, 40], each(0, 60)) is none
 }
 
+test "each problem is put in its own words" {
+  expect Problem.repeated_region("r").text() == `two regions are named "r"`
+  expect Problem.repeated_partner("A").text() == `two partners are named "A"`
+  expect Problem.repeated_proposal("p").text() == `two proposals are named "p"`
+  expect Problem.empty_region("r").text() == `region "r" covers no sky`
+  expect Problem.overlapping_regions("r", "s").text() == `regions "r" and "s" overlap`
+  expect Problem.nothing_requested("p").text() == `proposal "p" asks for no time`
+  expect Problem.minimum_above_request("p").text()
+    == `proposal "p" has a minimum above what it asks for`
+}
+
 test "the useful minimum is the whole request unless it's stated, and is never 0" {
   expect proposal("p", :bright_poor, [(:east, 20), (:west, 40)]).useful_minimum() == 60
   expect proposal("p", :bright_poor, [(:east, 60)], 45).useful_minimum() == 45

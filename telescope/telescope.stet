@@ -14,7 +14,7 @@ import ./award {
 import ./budget { Budget, Minutes, max_hours, max_items }
 import ./conditions { Conditions }
 import ./semester {
-  Partner, Problem, Proposal, Region, Semester, asked_for, is_valid, least_useful,
+  Partner, Problem, Proposal, Region, Semester, asked_for, has_problem, is_valid, least_useful,
 }
 import ./shares { is_fair_split, split }
 import ./shortage { explains }
@@ -52,6 +52,7 @@ pub fn merge(semester: Semester) -> Program fails Problem {
   claim terminates
   claim never panics
   claim succeeds == is_valid(semester)
+  claim if fails problem { has_problem(semester, problem) }
   claim if succeeds { is_never_overbooked(result.decisions, semester) }
   claim if succeeds { are_all_useful(result.decisions, semester) }
   claim if succeeds { are_in_rank_order(result.decisions) }
