@@ -44,6 +44,7 @@ pub fn Balance.remaining(self) -> Int {
 
 pub fn Decision.proposal(self, semester: Semester) -> read Proposal {
   require @partner < semester.partners.size, @rank < semester.partners[@partner].proposals.size
+  claim proposal_of(self, semester) is some(proposal) and identical(result, proposal)
 
   semester.partners[@partner].proposals[@rank]
 }
