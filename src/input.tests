@@ -22,6 +22,12 @@ test "available hours round down, and requests and minimums round up" {
   }
 }
 
+test "a region with no edges is the whole sky" {
+  source = sample.replace(`"ra_from": 330, "ra_to": 30, "dec_to": 45, `, "")
+  expect read_semester(source).regions[0].area
+    == Area { ra_from: 0.0, ra_to: 360.0, dec_from: -90.0, dec_to: 90.0 }
+}
+
 test "hours go to the conditions that they're listed under" {
   listed = each(Conditions.all)
   source = sample.replace(`"dark": {"poor"`, "\"{listed.moon.name}\": \{\"{listed.seeing.name}\"")
