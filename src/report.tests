@@ -1,0 +1,55 @@
+import ./input
+
+// One proposal overdraws its partner's share, and still has a target that's cut, one outside every
+// region, and one in a region with nothing that it can use.
+const source = `
+  {
+    "regions": [
+      {"name": "east", "ra_to": 120, "hours": {"dark": {"steady": 2}}},
+      {"name": "west", "ra_from": 240, "hours": {"gray": {"poor": 1}}}
+    ],
+    "partners": [
+      {"name": "A", "share": 1, "proposals": [
+        {"name": "wide", "moon": "dark", "seeing": "average", "minimum_hours": 1, "targets": [
+          {"name": "M31", "ra": 10.68, "dec": 41.27, "hours": 2.5},
+          {"name": "M87", "ra": 187.71, "dec": 12.39, "hours": 0.5},
+          {"name": "M13", "ra": 250.42, "dec": 36.46, "hours": 1}
+        ]}
+      ]},
+      {"name": "B", "share": 1, "proposals": []}
+    ]
+  }
+  `
+
+const expected = `
+  Turns
+  Partner  Proposal  Verdict  Requested  Minimum  Found  Accepted
+  A        wide      partial      4h00m    1h00m  2h00m     2h00m
+
+  Bookings
+  Proposal  Target  Region  Time
+  wide      M31     east    2h00m dark/steady
+  wide      M87     -       none
+  wide      M13     west    none
+
+  Shortages
+  Proposal  Region  Wanted  Left at its turn
+  wide      -        0h30m  M87 is outside every region
+  wide      east     2h30m  0h00m dark/average, 2h00m dark/steady
+  wide      west     1h00m  0h00m dark/average, 0h00m dark/steady
+
+  Balances
+  Partner  Entitled  Accepted  Balance
+  A           1h30m     2h00m   -0h30m
+  B           1h30m     0h00m    1h30m
+
+  Unbooked
+  Region  Time
+  east    none
+  west    1h00m gray/poor
+  `
+
+test "the tables show what went without, and a partner that's over its share" {
+  read = input.read_semester(source)
+  expect write(read, telescope.merge(read)) == expected + "\n"
+}
