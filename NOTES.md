@@ -6,11 +6,24 @@
   conditions as the reason for every rejection. So a share isn't a ceiling here, and time that one
   partner doesn't ask for goes to the others. The price is that one very large proposal can take a
   small partner far past its share in a single turn. That shows as a negative balance, and the
-  partner then waits until everyone else is as full, or has run out of proposals.
+  partner then waits until everyone else is as full, or has run out of proposals. Every partner
+  starts empty, so one with 1% can take 99 of 100 hours with its first proposal. The alternative is
+  to stop each partner at its share, and hand out what's left in a second round.
 - **Which is poorer, bright moonlight or unsteady air?** The spec doesn't rank one against the other.
-  Here a step of either counts the same, and a tie spares the darker sky.
+  Here a step of either counts the same, and a tie spares the darker sky. So a proposal that takes
+  anything uses bright/steady before dark/poor, and a later one that needs steady air can be
+  rejected while dark/poor stays unbooked. The alternative is an order that the semester gives.
 - **Is the useful minimum for a proposal, or for each target?** Here it's for the whole proposal, so
-  in a partial grant one target may get just a few minutes, or none.
+  in a partial grant one target may get just a few minutes, or none. With 4h03m free, two targets of
+  4 hours get 4h00m and 0h03m. The alternative is to give each target all of its time or none.
+- **Should each target round up, or just a proposal's total?** Here each one does, and the padding
+  is charged and counts toward the minimum. So 600 targets of 30 seconds ask for 10 hours and not 5,
+  and targets of 0.505 and 0.495 hours don't fit in a free hour. Rounding the total would need
+  bookings in parts of a minute.
+- **Should a float's last digit be forgiven?** Here hours are taken as they're written. A script
+  that adds 0.1 and 0.2 writes 0.30000000000000004, which rounds up to 19 minutes. As the minimum
+  for those two targets, that's above their 18, and the whole semester is refused. The alternative
+  is to take anything within a millisecond of a whole minute as that minute.
 
 ## Rules that must always hold
 
@@ -46,6 +59,7 @@
   even if its share is smaller. Turns go by the exact shares.
 - A semester is refused if regions overlap or cover no sky, if two regions, partners or proposals
   have exactly the same name, or if a proposal asks for no time or for less than its minimum.
+  Those two are compared in whole minutes, after rounding.
 - A share is above 0, with at most six decimal places. One figure of hours is at most a million, and
   a list of regions or targets has at most ten billion, so that totals can't overflow.
 - An unknown field in the JSON is refused, so that a misspelling can't change who gets time.
