@@ -13,18 +13,35 @@ pub type Hours = F64 where 0.0 <= it <= 1_000_000.0, "must be from 0 to 1,000,00
 // a float comes to 245.99999999999997 minutes.
 
 pub fn minutes_down(hours: Hours) -> Minutes {
-  claim in_hours(result) <= hours < in_hours(result + 1)
+  claim ms_before(result) <= hours < ms_before(result + 1)
+
+  // It never makes up more than a millisecond. The extra microsecond is for this line's own floats.
+  claim F64(result) * 60_000.0 - hours * 3_600_000.0 <= 1.001
 
   nearest = nearest_minutes(hours)
   if in_hours(nearest) > hours { nearest - 1 } else { nearest }
 }
 
 pub fn minutes_up(hours: Hours) -> Minutes {
-  claim in_hours(result - 1) < hours <= in_hours(result)
+  claim ms_after(result - 1) < hours <= ms_after(result)
+
+  // It never takes away more than a millisecond, with the same allowance for floats.
+  claim hours * 3_600_000.0 - F64(result) * 60_000.0 <= 1.001
 
   nearest = nearest_minutes(hours)
   if in_hours(nearest) < hours { nearest + 1 } else { nearest }
 }
+
+// Hours within a millisecond of a whole minute are that minute, whichever way they're rounded.
+pub proof fn near_a_minute_is_that_minute(hours: Hours, minutes: Minutes) {
+  require ms_before(minutes) <= hours <= ms_after(minutes)
+
+  claim minutes_down(hours) == minutes and minutes_up(hours) == minutes
+}
+
+// A millisecond before and after a whole minute, each as the nearest float of hours.
+spec fn ms_before(minutes: Int) -> F64 { F64(minutes * 60_000 - 1) / 3_600_000.0 }
+spec fn ms_after(minutes: Int) -> F64 { F64(minutes * 60_000 + 1) / 3_600_000.0 }
 
 pub fn in_hours(minutes: Int) -> F64 {
   claim if 0 <= minutes <= max_hours * 60 { (result * 60.0 - F64(minutes)).abs() <= 1e-6 }

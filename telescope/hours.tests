@@ -27,3 +27,27 @@ test "any hours fall between their two roundings" (hours: Hours) {
   expect in_hours(minutes_down(hours)) <= hours <= in_hours(minutes_up(hours))
   expect minutes_up(hours) - minutes_down(hours) <= 1
 }
+
+test "hours that a script added up come to their exact sum" (tenths: List<u8>) {
+  var hours = 0.0, minutes = 0
+  for count in tenths {
+    hours += F64(count) / 10.0
+    minutes += Int(count) * 6
+  }
+
+  expect minutes_down(hours) == minutes and minutes_up(hours) == minutes
+}
+
+test "a minute reaches for a millisecond each way, and not one float further" (minutes: Minutes) {
+  if Hours.of(F64(minutes * 60_000 - 1) / 3_600_000.0) is some(earliest) {
+    expect minutes_down(earliest) == minutes and minutes_up(earliest) == minutes
+    beyond = earliest.nextafter(0.0)
+    expect minutes_down(beyond) == minutes - 1 and minutes_up(beyond) == minutes
+  }
+
+  if Hours.of(F64(minutes * 60_000 + 1) / 3_600_000.0) is some(latest) {
+    expect minutes_down(latest) == minutes and minutes_up(latest) == minutes
+    beyond = latest.nextafter(1e6)
+    expect minutes_down(beyond) == minutes and minutes_up(beyond) == minutes + 1
+  }
+}
