@@ -20,10 +20,6 @@
   is charged and counts toward the minimum. So 600 targets of 30 seconds ask for 10 hours and not 5,
   and targets of 0.505 and 0.495 hours don't fit in a free hour. Rounding the total would need
   bookings in parts of a minute.
-- **Should a float's last digit be forgiven?** Here hours are taken as they're written. A script
-  that adds 0.1 and 0.2 writes 0.30000000000000004, which rounds up to 19 minutes. As the minimum
-  for those two targets, that's above their 18, and the whole semester is refused. The alternative
-  is to take anything within a millisecond of a whole minute as that minute.
 
 ## Rules that must always hold
 
@@ -37,6 +33,10 @@
    which conditions those were.
 7. The balances add up: each partner is charged what its proposals got, and the shares come to the
    whole semester, each to within a minute of its exact part.
+8. Hours within a millisecond of a whole minute give the same answer as that minute, wherever
+   they're given. A region's whole minutes and a proposal's useful minimum are counted that way.
+9. Rounding never adds more than a millisecond to a figure of available time, or takes more than a
+   millisecond from a target or a minimum.
 
 ## Other rules
 
@@ -47,6 +47,7 @@
 - A decision is final. A later proposal never displaces or moves an earlier one.
 - All of a proposal's targets need the same conditions. When time is short, the earlier ones get it.
 - A minimum of 0 means that any time is useful. A proposal that finds no time at all is rejected.
+- A target within a millisecond of 0 hours asks for no time, and gets none.
 - A target outside every region gets no time, and is reported as a shortage. The merge goes on.
 - A region has its `from` edges but not its `to` edges, apart from the north pole. A target's right
   ascension of 360 is 0.
@@ -59,7 +60,8 @@
   even if its share is smaller. Turns go by the exact shares.
 - A semester is refused if regions overlap or cover no sky, if two regions, partners or proposals
   have exactly the same name, or if a proposal asks for no time or for less than its minimum.
-  Those two are compared in whole minutes, after rounding.
+  Those two are compared in whole minutes, after each figure is rounded by itself. So two targets of
+  0.5000002 hours ask for 60 minutes, and a minimum of 1.0000004, which is 61, is above them.
 - A share is above 0, with at most six decimal places. One figure of hours is at most a million, and
   a list of regions or targets has at most ten billion, so that totals can't overflow.
 - An unknown field in the JSON is refused, so that a misspelling can't change who gets time.

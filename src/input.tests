@@ -49,6 +49,13 @@ test "a wrong value or a misspelled name is refused, with its place" {
   expect refused("minimum_hours", "minimum") == "partners[0].proposals[0].minimum"
 }
 
+test "hours that are out of range by under a millisecond are still refused" {
+  hours = each("-0.0000001", "-1e-300", "1000000.0000001")
+  expect refused("1.999", hours) == "regions[0].hours.dark.poor"
+  expect refused("1.001", hours) == "partners[0].proposals[0].targets[0].hours"
+  expect refused("0.501", hours) == "partners[0].proposals[0].minimum_hours"
+}
+
 test "damaged input is refused or merged, and never panics" (position: u16, new_byte: u8?) {
   var source = copy sample.bytes
   index = Int(position) % source.size
