@@ -23,7 +23,15 @@ rng = random.Random(1)
 
 
 def minutes(hours):
-    return Fraction(str(hours)) * 60
+    exact = Fraction(str(hours)) * 60
+    return round(exact) if abs(exact - round(exact)) <= Fraction(1, 60_000) else exact
+
+
+# One figure in four is up to two milliseconds off a whole minute, so half of those are that minute.
+def figure(hours):
+    if rng.randrange(4) > 0:
+        return round(hours, 3)
+    return abs(round(hours * 60) / 60 + rng.uniform(-2, 2) / 3_600_000)
 
 
 def region_of(target):
@@ -32,7 +40,7 @@ def region_of(target):
 
 def make_region(ra, dec):
     most = PROPOSALS / 500
-    hours = {moon: {seeing: round(rng.uniform(0, most), 3) for seeing in SEEINGS} for moon in MOONS}
+    hours = {moon: {seeing: figure(rng.uniform(0, most)) for seeing in SEEINGS} for moon in MOONS}
     edges = {"ra_from": ra, "ra_to": ra + 15, "dec_from": dec, "dec_to": dec + 15}
     return {"name": f"{ra},{dec}", **edges, "hours": hours}
 
@@ -40,10 +48,10 @@ def make_region(ra, dec):
 def make_proposal(name):
     targets = [
         {"name": f"t{i}", "ra": rng.randrange(3600) / 10, "dec": rng.randrange(-900, 900) / 10,
-         "hours": round(rng.uniform(0.1, 3), 3)}
+         "hours": figure(rng.uniform(0.1, 3))}
         for i in range(rng.randint(1, 8))
     ]
-    minimum = round(sum(target["hours"] for target in targets) * rng.uniform(0.2, 0.9), 3)
+    minimum = figure(sum(target["hours"] for target in targets) * rng.uniform(0.2, 0.9))
     return {"name": name, "moon": rng.choice(MOONS), "seeing": rng.choice(SEEINGS),
             "minimum_hours": minimum, "targets": targets}
 
