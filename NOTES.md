@@ -2,24 +2,7 @@
 
 ## Open questions about the spec
 
-- **Is a share also a ceiling?** The spec has shares decide whose turn it is, and gives exhausted
-  conditions as the reason for every rejection. So a share isn't a ceiling here, and time that one
-  partner doesn't ask for goes to the others. The price is that one very large proposal can take a
-  small partner far past its share in a single turn. That shows as a negative balance, and the
-  partner then waits until everyone else is as full, or has run out of proposals. Every partner
-  starts empty, so one with 1% can take 99 of 100 hours with its first proposal. The alternative is
-  to stop each partner at its share, and hand out what's left in a second round.
-- **Which is poorer, bright moonlight or unsteady air?** The spec doesn't rank one against the other.
-  Here a step of either counts the same, and a tie spares the darker sky. So a proposal that takes
-  anything uses bright/steady before dark/poor, and a later one that needs steady air can be
-  rejected while dark/poor stays unbooked. The alternative is an order that the semester gives.
-- **Is the useful minimum for a proposal, or for each target?** Here it's for the whole proposal, so
-  in a partial grant one target may get just a few minutes, or none. With 4h03m free, two targets of
-  4 hours get 4h00m and 0h03m. The alternative is to give each target all of its time or none.
-- **Should each target round up, or just a proposal's total?** Here each one does, and the padding
-  is charged and counts toward the minimum. So 600 targets of 30 seconds ask for 10 hours and not 5,
-  and targets of 0.505 and 0.495 hours don't fit in a free hour. Rounding the total would need
-  bookings in parts of a minute.
+None.
 
 ## Rules that must always hold
 
@@ -40,8 +23,15 @@
 
 ## Other rules
 
+- A share decides whose turn it is, and isn't by itself a ceiling. One large proposal can take a
+  partner far past its share, which shows as a negative balance. That partner then waits until
+  everyone else is as full, or has run out of proposals.
 - Conditions are used in this order: bright/poor, bright/average, gray/poor, bright/steady,
-  gray/average, dark/poor, gray/steady, dark/average, dark/steady.
+  gray/average, dark/poor, gray/steady, dark/average, dark/steady. So a proposal that needs steady
+  air can be rejected while dark/poor, which an earlier one could have used, stays unbooked.
+- A minimum is for the whole proposal, and not for each target. In a partial grant, a target may get
+  just a few minutes, or none.
+- Each target rounds up by itself. The padding is charged, and counts toward the minimum.
 - A tie between partners goes to the larger share, and then to the one that's listed first.
 - A rejection books nothing, so the same partner goes again with its next proposal.
 - A decision is final. A later proposal never displaces or moves an earlier one.
@@ -64,6 +54,8 @@
   0.5000002 hours ask for 60 minutes, and a minimum of 1.0000004, which is 61, is above them.
 - A share is above 0, with at most six decimal places. One figure of hours is at most a million, and
   a list of regions or targets has at most ten billion, so that totals can't overflow.
+- The range of hours is checked on the float that's read. So digits that a float can't hold don't
+  count: -1e-400 is 0, and 1000000.00000000001 is a million.
 - An unknown field in the JSON is refused, so that a misspelling can't change who gets time.
 - A region's time in one set of conditions is given once. A repeat in the JSON is refused, and one
   in `Budget.of` is a caller's mistake, which panics.

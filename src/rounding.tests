@@ -1,4 +1,4 @@
-// Merges semesters whose hours are just off a whole minute, starting from their JSON.
+// Merges semesters whose hours aren't whole minutes, starting from their JSON.
 import telescope
 import telescope/award { Verdict }
 import ./input
@@ -113,4 +113,9 @@ test "a target of under a millisecond asks for no time" {
 test "the limit is still a millisecond at a million hours" {
   expect outcome("999999.9999999999", ["1000000"]) == accepted([60_000_000], available: 60_000_000)
   expect outcome("999999.999999", ["1000000"]) == rejected(60_000_000, available: 59_999_999)
+}
+
+test "each target's padding is charged, and counts toward the minimum" {
+  half_minutes = List<Str>.filled(600, "0.008333333333333333")
+  expect outcome("10", half_minutes, minimum: "10") == accepted(List.filled(600, 1), available: 600)
 }
