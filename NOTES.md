@@ -2,30 +2,45 @@
 
 ## Open questions about the spec
 
-None.
+1. What should happen to a carry forward beyond 60,000,000 minutes, either way? A partner that
+   carries 60,000,000 and is then owed 300 more has a carry forward of 60,000,300, which the next
+   semester refuses. It's reported exactly, since capping it would stop the carry forwards from
+   adding up to 0. That's over a century of time, so only a test is likely to meet it.
 
 ## Rules that must always hold
 
 1. No sky region is booked beyond its whole minutes, in any conditions.
 2. A proposal gets at least its useful minimum or nothing, and never more than it asked for.
 3. Each partner's proposals are considered once each, in that partner's own order.
-4. The next turn goes to the partner with the least of its share filled.
+4. The next turn goes to the partner with the least of (minutes accepted − carried) ÷ share,
+   compared exactly.
 5. A target only gets time in its own region and in conditions that its proposal accepts, and it
    uses up the poorest of those first.
-6. A proposal is only cut or rejected when the time that it could use has run out, and it's told
-   which conditions those were.
+6. A proposal is only cut or rejected because the sky that it could use, or its partner's room, ran
+   out. It's told which, and for the sky, which conditions those were.
 7. The balances add up: each partner is charged what its proposals got, and the shares come to the
-   whole semester, each to within a minute of its exact part.
+   whole semester, each to within a minute of its exact part. A balance is entitled + carried −
+   accepted.
 8. Hours within a millisecond of a whole minute give the same answer as that minute, wherever
    they're given. A region's whole minutes and a proposal's useful minimum are counted that way.
 9. Rounding never adds more than a millisecond to a figure of available time, or takes more than a
    millisecond from a target or a minimum.
+10. No partner gets a minute more than its ceiling.
+11. The carry forwards add up to exactly 0: every minute that one partner is owed, others owe.
 
 ## Other rules
 
-- A share decides whose turn it is, and isn't by itself a ceiling. One large proposal can take a
-  partner far past its share, which shows as a negative balance. That partner then waits until
-  everyone else is as full, or has run out of proposals.
+- A share decides whose turn it is, and isn't by itself a ceiling. With no overshoot given, one
+  large proposal can take a partner far past its share, which shows as a negative balance. That
+  partner then waits until everyone else is as full, or has run out of proposals.
+- A carry forward is carried + the partner's share of all the booked minutes − accepted. Those are
+  divided as entitlements are, odd minutes included, so unbooked time earns nobody credit.
+- A ceiling is (entitled + carried) × (100 + percent) ÷ 100, rounded down, and never below 0. The
+  percent is the partner's own overshoot, or else the semester's. With neither, there's no ceiling.
+- A proposal finds the lesser of its partner's room and what the sky has for it. Its targets are
+  served in their listed order, across regions, until the room is used up.
+- A partner at its ceiling still has every proposal considered, and a smaller one may fit after a
+  larger one is rejected. Time that ceilings leave over stays unbooked.
 - Conditions are used in this order: bright/poor, bright/average, gray/poor, bright/steady,
   gray/average, dark/poor, gray/steady, dark/average, dark/steady. So a proposal that needs steady
   air can be rejected while dark/poor, which an earlier one could have used, stays unbooked.
@@ -44,7 +59,9 @@ None.
 - A shortage lists every condition that would have done, with what was left of it when that
   proposal's turn began. That may be more than 0, if it wasn't enough.
 - A proposal's shortages begin with its targets that are outside every region. Then come the regions
-  that were short, in the order that its targets first asked them for time.
+  that were short, in the order that its targets first asked them for time. Neither depends on the
+  room. Last comes the ceiling, exactly when the room at its turn was less than its whole request,
+  even if the sky had less still.
 - A partner is entitled to its share of all the available minutes, whatever their conditions. Odd
   minutes go to the largest remainders, and between equal ones to the partner that's listed first,
   even if its share is smaller. Turns go by the exact shares.
@@ -52,6 +69,10 @@ None.
   have exactly the same name, or if a proposal asks for no time or for less than its minimum.
   Those two are compared in whole minutes, after each figure is rounded by itself. So two targets of
   0.5000002 hours ask for 60 minutes, and a minimum of 1.0000004, which is 61, is above them.
+- A semester is refused unless its carried minutes add up to 0, and the message gives their sum.
+- Carried minutes are a whole number from -60,000,000 to 60,000,000, and an overshoot is one from 0
+  to 1,000. In the JSON, 45.0 and 4.5e1 are whole too. An overshoot of null is one that's left out,
+  so a partner can't use it to escape the semester's.
 - A share is above 0, with at most six decimal places. One figure of hours is at most a million, and
   a list of regions or targets has at most ten billion, so that totals can't overflow.
 - The range of hours is checked on the float that's read. So digits that a float can't hold don't
