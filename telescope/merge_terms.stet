@@ -47,8 +47,8 @@ spec fn are_fair_turns(decisions: [Decision], partners: [Partner]) -> Bool {
 spec fn is_least_filled(partner: Int, earlier: [Decision], partners: [Partner]) -> Bool {
   0 <= partner < partners.size and every other in 0..partners.size {
     if turns_of(earlier, other) < partners[other].proposals.size {
-      charged_to(earlier, partner) * partners[other].share.units
-        <= charged_to(earlier, other) * partners[partner].share.units
+      filled(earlier, partner, partners) * partners[other].share.units
+        <= filled(earlier, other, partners) * partners[partner].share.units
     }
   }
 }
@@ -59,10 +59,16 @@ spec fn wins_ties(partner: Int, earlier: [Decision], partners: [Partner]) -> Boo
     share = partners[partner].share.units
     other_share = partners[other].share.units
     if turns_of(earlier, other) < partners[other].proposals.size
-        and charged_to(earlier, partner) * other_share == charged_to(earlier, other) * share {
+        and filled(earlier, partner, partners) * other_share
+          == filled(earlier, other, partners) * share {
       share > other_share or (share == other_share and partner <= other)
     }
   }
+}
+
+// What counts against a partner's share when turns are decided.
+spec fn filled(earlier: [Decision], partner: Int, partners: [Partner]) -> Int {
+  charged_to(earlier, partner) - (partners.get(partner)?.carried_minutes else 0)
 }
 
 // When a turn ended, nothing poorer that would have done was left where it took better time.
@@ -139,7 +145,10 @@ spec fn is_the_rest(unbooked: [Budget], decisions: [Decision], regions: [Region]
 
 spec fn do_balances_add_up(balances: [Balance], decisions: [Decision], semester: Semester) -> Bool {
   balances.size == semester.partners.size
-    and (every partner, balance in balances { balance.accepted == charged_to(decisions, partner) })
+    and (every partner, balance in balances {
+      balance.accepted == charged_to(decisions, partner)
+        and balance.carried == semester.partners[partner].carried_minutes
+    })
     and (balances.size == 0 or balances.sum(balance => balance.entitled) == all_minutes(semester))
 }
 

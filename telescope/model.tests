@@ -15,7 +15,13 @@ type Quality = Int where 0 <= it <= 2
 data Sky { moon: Quality, seeing: Quality }
 data Minute { place: Place, sky: Sky } where place != :gap  // Only regions have time.
 data Ask { needs: Sky, first: (Place, Count), more: List<(Place, Few)>, minimum: Few? }
-data Member { share: Count, asks: List<Ask> }
+
+// A member lent `lent` minutes to the one after it, or the last to the first.
+data Member { share: Count, lent: Few, asks: List<Ask> }
+
+fn carried_by(index: Int, members: [Member]) -> Int {
+  members[index].lent - members[(index - 1).floor_mod(members.size)].lent
+}
 
 fn Sky.name(self) -> Text {
   "{["bright", "gray", "dark"][@moon]}_{["poor", "average", "steady"][@seeing]}"
@@ -44,7 +50,7 @@ fn model(supply: [Minute], members: [Member]) -> List<Turn> {
     // Every share divides 12.
     next = waiting.min_by(index => {
       got = turns.filter(turn => turn.partner == index).sum(turn => turn.minutes.size)
-      (got * 12 / members[index].share, -members[index].share, index)
+      ((got - carried_by(index, members)) * 12 / members[index].share, -members[index].share, index)
     }) else return turns
 
     rank = turns.count(turn => turn.partner == next)
@@ -136,6 +142,7 @@ fn semester_of(supply: [Minute], members: [Member]) -> Semester {
         ask = members[index].asks[rank]
         proposal("{index}.{rank}", conditions_of(ask.needs), ask.requests(), ask.stated_minimum())
       }),
+      carried: carried_by(index, members),
     ),
   )
 

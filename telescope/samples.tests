@@ -1,7 +1,7 @@
 // Short ways for tests to build a semester.
 import ./budget { Budget, Minutes }
 import ./conditions { Conditions }
-import ./semester { Partner, Proposal, Region, Share, Target }
+import ./semester { CarriedMinutes, Partner, Proposal, Region, Share, Target }
 import ./sky { Area, Position }
 
 // Tests use a sky with two regions, and a gap that neither of them covers.
@@ -31,6 +31,11 @@ pub fn proposal(
   Proposal { name, needs, targets, minimum }
 }
 
-pub fn partner(name: Str, share: Share, take proposals: List<Proposal>) -> Partner {
-  Partner { name, share, proposals }
+pub fn partner(
+  name: Str,
+  share: Share,
+  take proposals: List<Proposal>,
+  carried: CarriedMinutes = 0,
+) -> Partner {
+  Partner { name, share, proposals, carried_minutes: carried }
 }

@@ -10,11 +10,21 @@ import ./sky { Area, Position }
 pub type Weight = Decimal(6)
 pub type Share = Weight where it > 0, "must be above 0"
 
+pub const max_carried = 60_000_000
+
+// What's left over from earlier semesters. It's positive if the partner is owed time, and negative
+// for a debt.
+pub type CarriedMinutes = Int where -max_carried <= it <= max_carried
+
 pub data Semester { regions: List<Region>, partners: List<Partner> } where regions.size <= max_items
 pub data Region { name: Text, area: Area, available: Budget }
 
-// The proposals are in the partner's own order, best first.
-pub data Partner { name: Text, share: Share, proposals: List<Proposal> }
+pub data Partner {
+  name: Text,
+  share: Share,
+  proposals: List<Proposal>,            // In the partner's own order, best first.
+  carried_minutes: CarriedMinutes = 0,  // The partners' have to add up to 0.
+}
 
 pub data Proposal {
   name: Text,
@@ -50,7 +60,7 @@ pub fn find_region(regions: [Region], position: Position) -> Size? {
   regions.find_where(region => region.area.contains(position))
 }
 
-// A reason that a semester can't be merged. Each case holds the names of what's at fault.
+// A reason that a semester can't be merged. Each text is the name of what's at fault.
 pub type Problem =
   | repeated_region(Text)
   | repeated_partner(Text)
@@ -59,6 +69,7 @@ pub type Problem =
   | overlapping_regions(Text, Text)
   | nothing_requested(Text)
   | minimum_above_request(Text)
+  | unbalanced_carries(sum: i128)
 
 pub Problem is Shown {
   fn text(self) -> Text {
@@ -70,6 +81,7 @@ pub Problem is Shown {
       :overlapping_regions(first, second) => "regions \"{first}\" and \"{second}\" overlap"
       :nothing_requested(name) => "proposal \"{name}\" asks for no time"
       :minimum_above_request(name) => "proposal \"{name}\" has a minimum above what it asks for"
+      :unbalanced_carries(sum) => "the partners' carried minutes add up to {sum}, and not to 0"
     }
   }
 }
@@ -79,7 +91,7 @@ pub fn Semester.problem(self) -> Problem? {
   claim (result is none) == is_valid(self)
   claim if result is some(problem) { has_problem(self, problem) }
 
-  regions_problem(@regions) else partners_problem(@partners)
+  regions_problem(@regions) else partners_problem(@partners) else carries_problem(@partners)
 }
 
 fn regions_problem(regions: [Region]) -> Problem? {
@@ -138,6 +150,11 @@ fn partners_problem(partners: [Partner]) -> Problem? {
   none
 }
 
+fn carries_problem(partners: [Partner]) -> Problem? {
+  sum = partners.sum(partner => i128(partner.carried_minutes))
+  if sum == 0 { none } else { :unbalanced_carries(sum) }
+}
+
 // The terms that the claims are stated in. None of this runs.
 
 pub spec fn asked_for(proposal: Proposal) -> Int { proposal.targets.sum(target => target.minutes) }
@@ -148,8 +165,12 @@ pub spec fn least_useful(proposal: Proposal) -> Int {
 }
 
 pub spec fn is_valid(semester: Semester) -> Bool {
-  are_valid_regions(semester.regions) and are_valid_partners(semester.partners)
+  are_valid_regions(semester.regions)
+    and are_valid_partners(semester.partners)
+    and all_carried(semester.partners) == 0
 }
+
+spec fn all_carried(partners: [Partner]) -> Int { partners.sum(partner => partner.carried_minutes) }
 
 spec fn are_valid_regions(regions: [Region]) -> Bool {
   every index, region in regions {
@@ -179,9 +200,11 @@ spec fn lists(proposals: [Proposal], name: Text) -> Bool {
   proposals.any(proposal => proposal.name == name)
 }
 
-// The problem is a real one, and the names in it are of what's at fault.
+// The problem is a real one, and the names or the sum in it are of what's at fault.
 pub spec fn has_problem(semester: Semester, problem: Problem) -> Bool {
-  regions_have(semester.regions, problem) or partners_have(semester.partners, problem)
+  regions_have(semester.regions, problem)
+    or partners_have(semester.partners, problem)
+    or (problem is :unbalanced_carries(sum) and sum != 0 and sum == all_carried(semester.partners))
 }
 
 spec fn regions_have(regions: [Region], problem: Problem) -> Bool {

@@ -37,6 +37,16 @@ test "a proposal has to ask for some time, and for at least its minimum" {
   expect problem_with_proposal([20, 40], each(0, 60)) is none
 }
 
+fn problem_with_carries(first: CarriedMinutes, second: CarriedMinutes) -> Problem? {
+  problem_with_partners([partner("A", 1, [], carried: first), partner("B", 1, [], carried: second)])
+}
+
+test "the carried minutes have to add up to 0" {
+  expect problem_with_carries(45, -45) is none
+  expect problem_with_carries(45, -38) == :unbalanced_carries(7)
+  expect problem_with_carries(-max_carried, -max_carried) == :unbalanced_carries(-120_000_000)
+}
+
 test "each problem is put in its own words" {
   expect Problem.repeated_region("r").text() == `two regions are named "r"`
   expect Problem.repeated_partner("A").text() == `two partners are named "A"`
@@ -46,6 +56,8 @@ test "each problem is put in its own words" {
   expect Problem.nothing_requested("p").text() == `proposal "p" asks for no time`
   expect Problem.minimum_above_request("p").text()
     == `proposal "p" has a minimum above what it asks for`
+  expect Problem.unbalanced_carries(-7).text()
+    == "the partners' carried minutes add up to -7, and not to 0"
 }
 
 test "the useful minimum is the whole request unless it's stated, and is never 0" {

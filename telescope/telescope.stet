@@ -14,20 +14,25 @@ import ./award {
 import ./budget { Budget, Minutes, max_hours, max_items }
 import ./conditions { Conditions }
 import ./semester {
-  Partner, Problem, Proposal, Region, Semester, asked_for, has_problem, is_valid, least_useful,
+  CarriedMinutes, Partner, Problem, Proposal, Region, Semester, asked_for, has_problem, is_valid,
+  least_useful,
 }
 import ./shares { is_fair_split, split }
 import ./shortage { explains }
 import ./turns { Standing, next_partner }
+
+// The most minutes that a semester can have.
+const max_semester = max_items * 9 * max_hours * 60
 
 // One turn. `partner` is an index into the semester's partners, and `rank` into its proposals.
 pub data Decision { partner: Size, rank: Size, award: Award }
 
 // A partner's account, in minutes.
 pub data Balance {
-  entitled: Int,  // Its share of all the time in the semester.
-  accepted: Int,  // What its proposals got.
-} where entitled >= 0 and accepted >= 0
+  entitled: Int,            // Its share of all the time in the semester.
+  carried: CarriedMinutes,  // What it was owed when the semester began.
+  accepted: Int,            // What its proposals got.
+} where 0 <= entitled <= max_semester and 0 <= accepted <= max_semester
 
 pub data Program {
   decisions: List<Decision>,  // One for each proposal, in the order that they were considered.
@@ -35,11 +40,11 @@ pub data Program {
   unbooked: List<Budget>,     // What's left in each region, in the semester's order.
 }
 
-// This is negative for a partner that got more than its share.
+// This is negative for a partner that got more than its share and what it was owed.
 pub fn Balance.remaining(self) -> Int {
-  claim @accepted + result == @entitled
+  claim @accepted + result == @entitled + @carried
 
-  @entitled - @accepted
+  @entitled + @carried - @accepted
 }
 
 pub fn Decision.proposal(self, semester: Semester) -> read Proposal {
@@ -86,6 +91,7 @@ pub fn merge(semester: Semester) -> Program fails Problem {
   var free = regions.map(region => region.available)
   var standings = partners.map(partner => Standing {
     share: partner.share,
+    carried: partner.carried_minutes,
     minutes: 0,
     waiting: partner.proposals.size,
   })
@@ -96,6 +102,7 @@ pub fn merge(semester: Semester) -> Program fails Problem {
     invariant is_the_rest(free, decisions, regions)
     invariant every partner in 0..partners.size {
       standings[partner].share == partners[partner].share
+        and standings[partner].carried == partners[partner].carried_minutes
         and standings[partner].minutes == charged_to(decisions, partner)
         and standings[partner].waiting + turns_of(decisions, partner)
           == partners[partner].proposals.size
@@ -121,7 +128,7 @@ pub fn merge(semester: Semester) -> Program fails Problem {
     proof still_nothing_wasted(before, free, decisions, semester)
 
     // A partner's minutes can't overflow, since they're a part of the semester's.
-    prove all_minutes(semester) <= max_items * 9 * max_hours * 60
+    prove all_minutes(semester) <= max_semester
     prove standings[partner].minutes <= standings.sum(standing => standing.minutes)
     prove total_of(free) >= 0
     prove standings[partner].minutes + granted(award.grants) <= all_minutes(semester)
@@ -135,10 +142,16 @@ pub fn merge(semester: Semester) -> Program fails Problem {
   var balances = List<Balance>()
   for partner, standing in standings {
     invariant balances.size == partner and every i, balance in balances {
-      balance.entitled == entitled[i] and balance.accepted == standings[i].minutes
+      balance.entitled == entitled[i]
+        and balance.carried == standings[i].carried
+        and balance.accepted == standings[i].minutes
     }
 
-    balances.push(Balance { entitled: entitled[partner], accepted: standing.minutes })
+    balances.push(Balance {
+      entitled: entitled[partner],
+      carried: standing.carried,
+      accepted: standing.minutes,
+    })
   }
 
   Program { decisions, balances, unbooked: free }

@@ -53,10 +53,20 @@ test "a balance is the partner's share of the semester, less what it got" {
     partner("A", 25, [hour("a1"), hour("a2")]),
     partner("B", 75, [hour("b1")]),
   ]))
-  expect program.balances
-    == [Balance { entitled: 60, accepted: 120 }, Balance { entitled: 180, accepted: 60 }]
+  expect program.balances == [
+    Balance { entitled: 60, carried: 0, accepted: 120 },
+    Balance { entitled: 180, carried: 0, accepted: 60 },
+  ]
   expect program.balances.map(balance => balance.remaining()) == [-60, 120]
   expect program.unbooked == [Budget.of([(:gray_average, 60)])]
+}
+
+test "a partner that's owed time goes first, and its balance counts what it carried" {
+  owing = partner("A", 1, [hour("a1"), hour("a2")], carried: -40)
+  owed = partner("B", 1, [hour("b1"), hour("b2")], carried: 40)
+  semester = with_hours(3, [owing, owed])
+  expect turns(semester) == "b1=60 b2=60 a1=60 a2=0"
+  expect merge(semester).balances.map(balance => balance.remaining()) == [-10, 10]
 }
 
 test "minutes that don't divide evenly go to the shares that rounding cost the most" {

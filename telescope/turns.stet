@@ -1,24 +1,26 @@
 // Decides which partner goes next.
-import ./semester { Share }
+import ./semester { CarriedMinutes, Share }
 
 // Where one partner stands, partway through a merge.
 pub data Standing {
   share: Share,
+  carried: CarriedMinutes,
   minutes: Int,   // What its proposals have got so far.
   waiting: Size,  // How many of them haven't been considered yet.
 }
 
-// Says that a.minutes / a.share <= b.minutes / b.share, exactly.
+// Says that (minutes - carried) / share is no more for a than for b, exactly.
 spec fn is_no_fuller(a: Standing, b: Standing) -> Bool {
-  a.minutes * b.share.units <= b.minutes * a.share.units
+  (a.minutes - a.carried) * b.share.units <= (b.minutes - b.carried) * a.share.units
 }
 
 spec fn is_as_full(a: Standing, b: Standing) -> Bool {
-  a.minutes * b.share.units == b.minutes * a.share.units
+  (a.minutes - a.carried) * b.share.units == (b.minutes - b.carried) * a.share.units
 }
 
 // Returns the index of the partner with the least of its share filled, out of those that have a
-// proposal left. A tie goes to the larger share, and then to the partner that's listed first.
+// proposal left. A debt counts as time that it's been given, and time that it's owed as the
+// opposite. A tie goes to the larger share, and then to the partner that's listed first.
 pub fn next_partner(standings: [Standing]) -> Size? {
   claim if result is some(next) { next < standings.size and standings[next].waiting > 0 }
   claim every other in standings {
@@ -46,7 +48,7 @@ pub fn next_partner(standings: [Standing]) -> Size? {
 
 // The two fractions are cross-multiplied, so that no rounding can make or break a tie.
 fn Standing.goes_before(self, other: Standing) -> Bool {
-  fill = i128(@minutes) * i128(other.share.units)
-  other_fill = i128(other.minutes) * i128(@share.units)
+  fill = (i128(@minutes) - @carried) * i128(other.share.units)
+  other_fill = (i128(other.minutes) - other.carried) * i128(@share.units)
   fill < other_fill or (fill == other_fill and @share > other.share)
 }

@@ -1,5 +1,10 @@
-fn standing(share: Share, minutes: Int, waiting: Size = 1) -> Standing {
-  Standing { share, minutes, waiting }
+fn standing(
+  share: Share,
+  minutes: Int,
+  waiting: Size = 1,
+  carried: CarriedMinutes = 0,
+) -> Standing {
+  Standing { share, carried, minutes, waiting }
 }
 
 test "the smallest fraction goes next, and not the fewest minutes or the most still owed" {
@@ -21,4 +26,14 @@ test "a partner with no proposals left is passed over" {
   expect next_partner([standing(1, 0, waiting: 0), standing(1, 600)]) == 1
   expect next_partner([standing(1, 0, waiting: 0)]) is none
   expect next_partner([]) is none
+}
+
+test "a debt counts as time that's been given, and being owed time as the opposite" {
+  expect next_partner([standing(3, 0, carried: -45), standing(1, 0, carried: 45)]) == 1
+  expect next_partner([standing(1, 60, carried: 45), standing(3, 0, carried: -45)]) == 1
+  expect next_partner([standing(1, 59, carried: 45), standing(3, 0, carried: -45)]) == 0
+}
+
+test "of two that are owed the same, the smaller share is further behind" {
+  expect next_partner([standing(3, 0, carried: 30), standing(1, 0, carried: 30)]) == 1
 }
