@@ -166,6 +166,15 @@ spec fn are_entitled_by_share(balances: [Balance], semester: Semester) -> Bool {
   )
 }
 
+// A carry forward is what was carried, plus a fair part of the booked minutes, less those accepted.
+spec fn are_carried_forward(balances: [Balance], semester: Semester) -> Bool {
+  is_fair_split(
+    balances.map(balance => balance.carry_forward - balance.carried + balance.accepted),
+    balances.sum(balance => balance.accepted),
+    semester.partners.map(partner => partner.share),
+  )
+}
+
 spec fn all_minutes(semester: Semester) -> Int {
   semester.regions.sum(region => region.available.total())
 }

@@ -116,6 +116,12 @@ fn model_entitlements(minutes: Int, members: [Member]) -> List<Int> {
   entitled
 }
 
+fn model_carry_forwards(turns: [Turn], members: [Member]) -> List<Int> {
+  var owed = model_entitlements(turns.sum(turn => turn.minutes.size), members)
+  for turn in turns { owed[turn.partner] -= turn.minutes.size }
+  List.filled_by(members.size, index => carried_by(index, members) + owed[index])
+}
+
 fn conditions_of(sky: Sky) -> Conditions {
   Conditions.from_name(sky.name()) else panic("every sky has a name")
 }
@@ -182,7 +188,10 @@ test "a merge matches the model" (heaps: List<(Minute, Count)>, members: List<Me
   decisions = program.decisions
   expect program.balances.map(balance => balance.entitled)
     == model_entitlements(supply.size, members)
-  expect decisions.map(decision => turn_of(decision, merged)) == model(supply, members)
+  turns = model(supply, members)
+  expect decisions.map(decision => turn_of(decision, merged)) == turns
+  expect program.balances.map(balance => balance.carry_forward)
+    == model_carry_forwards(turns, members)
 
   // Whoever gets less than they asked for is told why, and nobody else is.
   for decision in decisions {

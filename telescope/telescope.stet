@@ -32,6 +32,7 @@ pub data Balance {
   entitled: Int,            // Its share of all the time in the semester.
   carried: CarriedMinutes,  // What it was owed when the semester began.
   accepted: Int,            // What its proposals got.
+  carry_forward: Int,       // What it's owed now, to give as next semester's `carried_minutes`.
 } where 0 <= entitled <= max_semester and 0 <= accepted <= max_semester
 
 pub data Program {
@@ -83,6 +84,8 @@ pub fn merge(semester: Semester) -> Program fails Problem {
 
   claim if succeeds { are_entitled_by_share(result.balances, semester) }
   claim if succeeds { is_no_minute_lost(result, semester) }
+  claim if succeeds { are_carried_forward(result.balances, semester) }
+  claim if succeeds { result.balances.sum(balance => balance.carry_forward) == 0 }
 
   if semester.problem() is some(problem) { fail problem }
 
@@ -138,33 +141,35 @@ pub fn merge(semester: Semester) -> Program fails Problem {
     proof the_rest_is_free(free, decisions, regions)
   }
 
-  entitled = entitlements(semester)
+  entitled = share_out(semester.available(), partners)
+
+  // Only booked time is divided for the carry forwards, so that somebody owes all that's owed.
+  earned = share_out(standings.sum(standing => standing.minutes), partners)
   var balances = List<Balance>()
   for partner, standing in standings {
     invariant balances.size == partner and every i, balance in balances {
       balance.entitled == entitled[i]
         and balance.carried == standings[i].carried
         and balance.accepted == standings[i].minutes
+        and balance.carry_forward == balance.carried + earned[i] - balance.accepted
     }
 
     balances.push(Balance {
       entitled: entitled[partner],
       carried: standing.carried,
       accepted: standing.minutes,
+      carry_forward: standing.carried + earned[partner] - standing.minutes,
     })
   }
 
   Program { decisions, balances, unbooked: free }
 }
 
-fn entitlements(semester: Semester) -> List<Int> {
-  claim result.size == 0 or result.sum() == all_minutes(semester)
-  claim is_fair_split(
-    result,
-    all_minutes(semester),
-    semester.partners.map(partner => partner.share),
-  )
+fn share_out(minutes: Int, partners: [Partner]) -> List<Int> {
+  require minutes >= 0
+  claim result.size == 0 or result.sum() == minutes
+  claim is_fair_split(result, minutes, partners.map(partner => partner.share))
 
-  if semester.partners.is_empty() { return [] }
-  split(semester.available(), semester.partners.map(partner => partner.share))
+  if partners.is_empty() { return [] }
+  split(minutes, partners.map(partner => partner.share))
 }

@@ -54,8 +54,8 @@ test "a balance is the partner's share of the semester, less what it got" {
     partner("B", 75, [hour("b1")]),
   ]))
   expect program.balances == [
-    Balance { entitled: 60, carried: 0, accepted: 120 },
-    Balance { entitled: 180, carried: 0, accepted: 60 },
+    Balance { entitled: 60, carried: 0, accepted: 120, carry_forward: -75 },
+    Balance { entitled: 180, carried: 0, accepted: 60, carry_forward: 75 },
   ]
   expect program.balances.map(balance => balance.remaining()) == [-60, 120]
   expect program.unbooked == [Budget.of([(:gray_average, 60)])]
@@ -67,6 +67,28 @@ test "a partner that's owed time goes first, and its balance counts what it carr
   semester = with_hours(3, [owing, owed])
   expect turns(semester) == "b1=60 b2=60 a1=60 a2=0"
   expect merge(semester).balances.map(balance => balance.remaining()) == [-10, 10]
+}
+
+fn carry_forwards(semester: Semester) -> List<Int> {
+  merge(semester).balances.map(balance => balance.carry_forward)
+}
+
+test "unbooked time earns nobody credit" {
+  partners = [partner("A", 1, [hour("a1")], carried: 10), partner("B", 2, [], carried: -10)]
+  expect carry_forwards(with_hours(each(1, 2, 100), partners)) == [-30, 30]
+  expect carry_forwards(with_hours(0, partners)) == [10, -10]
+}
+
+test "an odd booked minute is credited to the first listed of those with equal remainders" {
+  brief = partner("C", 1, [proposal("c1", :bright_poor, [(:east, 2)])])
+  expect carry_forwards(with_hours(1, [partner("A", 1, []), partner("B", 1, []), brief]))
+    == [1, 1, -2]
+}
+
+test "a carry forward is exact, even if it's too large for the next semester to take" {
+  owed = partner("A", 1, [], carried: semester.max_carried)
+  owing = partner("B", 1, [hour("b1")], carried: -semester.max_carried)
+  expect carry_forwards(with_hours(1, [owed, owing])) == [60_000_030, -60_000_030]
 }
 
 test "minutes that don't divide evenly go to the shares that rounding cost the most" {
