@@ -3,8 +3,14 @@ import json { Json }
 import telescope/budget { Budget, max_items }
 import telescope/conditions { Conditions, Moon, Seeing }
 import telescope/hours { Hours, minutes_down, minutes_up }
-import telescope/semester { Partner, Proposal, Region, Semester, Share, Target }
+import telescope/semester { Partner, Proposal, Region, Semester, Share, Target, max_carried }
 import telescope/sky { Area, Declination, Position, RightAscension }
+
+// An Int would refuse the 45.0 that a script may write, though that's a whole number.
+type Whole = Decimal(0)
+
+type CarriedEntry = Whole
+  where -max_carried <= it.units <= max_carried, "must be from -60,000,000 to 60,000,000 minutes"
 
 data SemesterEntry is Json { regions: List<RegionEntry>, partners: List<PartnerEntry> }
   where regions.size <= max_items
@@ -25,7 +31,13 @@ data ByMoon {
 }
 
 data BySeeing { poor: Hours = 0.0, average: Hours = 0.0, steady: Hours = 0.0 }
-data PartnerEntry { name: Text, share: Share, proposals: List<ProposalEntry> }
+
+data PartnerEntry {
+  name: Text,
+  share: Share,
+  carried_minutes: CarriedEntry = 0,
+  proposals: List<ProposalEntry>,
+}
 
 data ProposalEntry {
   name: Text,
@@ -67,7 +79,12 @@ fn ByMoon.at(self, wanted: Conditions) -> Hours {
 }
 
 fn to_partner(entry: PartnerEntry) -> Partner {
-  Partner { name: entry.name, share: entry.share, proposals: entry.proposals.map(to_proposal) }
+  Partner {
+    name: entry.name,
+    share: entry.share,
+    proposals: entry.proposals.map(to_proposal),
+    carried_minutes: entry.carried_minutes.units,
+  }
 }
 
 fn to_proposal(entry: ProposalEntry) -> Proposal {

@@ -56,6 +56,18 @@ test "hours that are out of range by under a millisecond are still refused" {
   expect refused("0.501", hours) == "partners[0].proposals[0].minimum_hours"
 }
 
+fn with_carry(minutes: Str) -> Text { `62.5, "carried_minutes": ` + minutes }
+
+test "a carry is a whole number, however it's written" {
+  source = sample.replace("62.5", with_carry(each("-45", "-45.0", "-4.5e1")))
+  expect read_semester(source).partners[0].carried_minutes == -45
+}
+
+test "a carry that isn't whole or is out of range is refused, with its place" {
+  wrong = each("1.5", "-1.5", "45.0000000000000000001", "60000001", "-60000001", "1e30", "null")
+  expect refused("62.5", with_carry(wrong)) == "partners[0].carried_minutes"
+}
+
 test "damaged input is refused or merged, and never panics" (position: u16, new_byte: u8?) {
   var source = copy sample.bytes
   index = Int(position) % source.size

@@ -62,3 +62,20 @@ test "a reader that goes away ends the tool with 141" with scenarios {
     expect process.wait_for_exit(1m) == 141
   })
 }
+
+fn with_carries(canada: Str, chile: Str) -> Text {
+  example
+    .replace(`"share": 60`, `"share": 60, "carried_minutes": ` + canada)
+    .replace(`"share": 40`, `"share": 40, "carried_minutes": ` + chile)
+}
+
+test "carries that don't add up to 0, aren't whole or are out of range exit with 1" with scenarios {
+  with_tool(() => {
+    expect run_command("", input: with_carries("45", "-38"))
+      == failure(1, "the partners' carried minutes add up to 7, and not to 0")
+    expect run_command("", input: with_carries("1.5", "-1.5"))
+      == failure(1, `"partners[0].carried_minutes": must be a whole number`)
+    expect run_command("", input: with_carries("60000001", "-60000001"))
+      == failure(1, `"partners[0].carried_minutes": must be from -60,000,000 to 60,000,000 minutes`)
+  })
+}

@@ -41,8 +41,10 @@ data ShortageEntry {
 data BalanceEntry {
   partner: Text,
   entitled_minutes: Int,
+  carried_minutes: Int,
   accepted_minutes: Int,
   balance_minutes: Int,
+  carry_forward_minutes: Int,
 }
 
 data RegionEntry { region: Text, time: List<Amount> }
@@ -55,8 +57,10 @@ pub fn write(semester: Semester, program: Program) -> Text {
     balances.push(BalanceEntry {
       partner: semester.partners[partner].name,
       entitled_minutes: balance.entitled,
+      carried_minutes: balance.carried,
       accepted_minutes: balance.accepted,
       balance_minutes: balance.remaining(),
+      carry_forward_minutes: balance.carry_forward,
     })
   }
 

@@ -43,7 +43,10 @@ const expected = `
       }
     ],
     "balances": [
-      {"partner": "A", "entitled_minutes": 150, "accepted_minutes": 105, "balance_minutes": 45}
+      {
+        "partner": "A", "entitled_minutes": 150, "carried_minutes": 0, "accepted_minutes": 105,
+        "balance_minutes": 45, "carry_forward_minutes": 0
+      }
     ],
     "unbooked": [{"region": "north", "time": [{"moon": "dark", "seeing": "steady", "minutes": 45}]}]
   }

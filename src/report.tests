@@ -39,9 +39,9 @@ const expected = `
   wide      west     1h00m  0h00m dark/average, 0h00m dark/steady
 
   Balances
-  Partner  Entitled  Accepted  Balance
-  A           1h30m     2h00m   -0h30m
-  B           1h30m     0h00m    1h30m
+  Partner  Entitled  Carried  Accepted  Balance  Carry forward
+  A           1h30m    0h00m     2h00m   -0h30m         -1h00m
+  B           1h30m    0h00m     0h00m    1h30m          1h00m
 
   Unbooked
   Region  Time

@@ -79,6 +79,15 @@ shares = {name: partner["share"] for name, partner in partners.items()}
 got = dict.fromkeys(partners, 0)
 
 
+def divide(count):
+    exact = {name: Fraction(count * share, sum(shares.values())) for name, share in shares.items()}
+    parts = {name: math.floor(exact[name]) for name in partners}
+    by_loss = sorted(partners, key=lambda name: parts[name] - exact[name])
+    for name in by_loss[:count - sum(parts.values())]:
+        parts[name] += 1
+    return parts
+
+
 def amount(sky, count):
     return {"moon": sky[0], "seeing": sky[1], "minutes": count}
 
@@ -131,15 +140,11 @@ for decision in program["decisions"]:
 assert min(free.values()) >= 0 and not any(waiting.values())
 assert {each["verdict"] for each in program["decisions"]} == {"accepted", "partial", "rejected"}
 
-exact = {name: Fraction(total * share, sum(shares.values())) for name, share in shares.items()}
-entitled = {name: math.floor(exact[name]) for name in partners}
-by_loss = sorted(partners, key=lambda name: entitled[name] - exact[name])
-for name in by_loss[:total - sum(entitled.values())]:
-    entitled[name] += 1
-
+entitled, earned = divide(total), divide(sum(got.values()))
 assert program["balances"] == [
-    {"partner": name, "entitled_minutes": entitled[name], "accepted_minutes": got[name],
-     "balance_minutes": entitled[name] - got[name]}
+    {"partner": name, "entitled_minutes": entitled[name], "carried_minutes": 0,
+     "accepted_minutes": got[name], "balance_minutes": entitled[name] - got[name],
+     "carry_forward_minutes": earned[name] - got[name]}
     for name in partners
 ]
 assert program["unbooked"] == [
