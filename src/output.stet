@@ -30,11 +30,12 @@ data DecisionEntry {
 
 data BookingEntry { target: Text, region: Text?, time: List<Amount> }
 
-// This has either a region, or a target that's outside every region.
+// This has a region, a target that's outside every region, or the room under a ceiling.
 data ShortageEntry {
   region: Text? = none,
   target: Text? = none,
   wanted_minutes: Int,
+  room_minutes: Int? = none,
   left: List<Amount>,
 }
 
@@ -107,6 +108,7 @@ fn shortage_entry(semester: Semester, proposal: Proposal, shortage: Shortage) ->
       wanted_minutes: exhausted.wanted,
       left: exhausted.left.map(each => amount(each.conditions, each.minutes)),
     }
+    :ceiling(wanted, room) => ShortageEntry { wanted_minutes: wanted, room_minutes: room, left: [] }
   }
 }
 

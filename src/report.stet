@@ -71,6 +71,12 @@ fn shortage_row(semester: Semester, proposal: Proposal, shortage: Shortage) -> L
       left = exhausted.left.map(each => amount(each.conditions, each.minutes)).join(", ")
       [proposal.name, semester.regions[exhausted.region].name, clock(exhausted.wanted), left]
     }
+    :ceiling(wanted, room) => [
+      proposal.name,
+      "-",
+      clock(wanted),
+      "room for {clock(room)} under its partner's ceiling",
+    ]
   }
 }
 

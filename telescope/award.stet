@@ -7,7 +7,9 @@ part award_terms
 import ./budget { Budget, max_items }
 import ./conditions { Conditions }
 import ./semester { Proposal, Region, Target, asked_for, find_region, least_useful }
-import ./shortage { Shortage, explains, find_shortages, is_outside, is_short, wanted_in }
+import ./shortage {
+  Shortage, explains, explains_sky, find_shortages, is_outside, is_short, wanted_in,
+}
 
 // The time for one target. `region` is an index, and is none for a target outside every region.
 pub data Grant { region: Size?, time: Budget }
@@ -38,9 +40,14 @@ pub fn Award.verdict(self, proposal: Proposal) -> Verdict {
 }
 
 // Books as much of the proposal as fits, or nothing if that's less than its useful minimum.
-// `free` has a budget for each region.
-internal fn book(regions: [Region], edit free: List<Budget>, proposal: Proposal) -> Award {
-  require free.size == regions.size
+// `free` has a budget for each region, and `room` is the most that its partner may be given.
+internal fn book(
+  regions: [Region],
+  edit free: List<Budget>,
+  proposal: Proposal,
+  room: Int,
+) -> Award {
+  require free.size == regions.size, room >= 0
   claim free.size == regions.size
   claim every region in 0..free.size {
     every each: Conditions {
@@ -49,19 +56,26 @@ internal fn book(regions: [Region], edit free: List<Budget>, proposal: Proposal)
   }
 
   claim total_of(free) + granted(result.grants) == total_of(old free)
+  claim granted(result.grants) <= room
   claim is_useful(result.grants, proposal, regions)
   claim took_poorest(result.grants, proposal.needs, free)
   claim served_in_order(result.grants, proposal)
-  claim got_the_most(result, proposal, regions, old free)
-  claim explains(result.shortages, proposal, regions, old free)
+  claim served_across_regions(result.grants, proposal, free)
+  claim got_the_most(result, proposal, regions, old free, room)
+  claim explains(result.shortages, proposal, regions, old free, room)
   claim is_told_why(result, proposal)
-  claim has_no_use_for(free, result.grants, proposal, regions)
+  claim has_no_use_for(free, result.grants, proposal, regions, room)
   claim is_no_more(free, old free)
 
-  shortages = find_shortages(regions, free, proposal)
-  proof short_unless_all_fits(shortages, proposal, regions, free)
+  shortages = find_shortages(regions, free, proposal, room)
+  proof short_unless_all_fits(
+    if room < asked_for(proposal) { shortages[..shortages.size - 1] } else { shortages },
+    proposal,
+    regions,
+    free,
+  )
   var left = copy free
-  grants = draw_targets(regions, edit left, proposal)
+  grants = draw_targets(regions, edit left, proposal, room)
   obtainable = grants.sum(grant => grant.time.total())
   if obtainable < proposal.useful_minimum() { return Award { grants: [], obtainable, shortages } }
 
@@ -71,8 +85,13 @@ internal fn book(regions: [Region], edit free: List<Budget>, proposal: Proposal)
 
 // All of a proposal's targets need the same conditions, so serving them in order finds as much time
 // as any other way would. That would stop being true if each target had needs of its own.
-fn draw_targets(regions: [Region], edit free: List<Budget>, proposal: Proposal) -> List<Grant> {
-  require free.size == regions.size
+fn draw_targets(
+  regions: [Region],
+  edit free: List<Budget>,
+  proposal: Proposal,
+  room: Int,
+) -> List<Grant> {
+  require free.size == regions.size, room >= 0
   claim free.size == regions.size and result.size == proposal.targets.size
   claim every region in 0..free.size {
     every each: Conditions {
@@ -87,10 +106,12 @@ fn draw_targets(regions: [Region], edit free: List<Budget>, proposal: Proposal) 
   claim total_of(free) + granted(result) == total_of(old free)
   claim took_poorest(result, proposal.needs, free)
   claim served_in_order(result, proposal)
-  claim ran_dry(result, proposal, free)
-  claim granted(result) == most_possible(proposal.targets, proposal.needs, regions, old free)
+  claim served_across_regions(result, proposal, free)
+  claim granted(result) == room or ran_dry(result, proposal, free)
+  claim granted(result)
+    == min(room, most_possible(proposal.targets, proposal.needs, regions, old free))
 
-  var grants = List<Grant>()
+  var grants = List<Grant>(), room_left = room
   for done, target in proposal.targets {
     invariant free.size == regions.size and grants.size == done
     invariant every region in 0..free.size {
@@ -106,10 +127,12 @@ fn draw_targets(regions: [Region], edit free: List<Budget>, proposal: Proposal) 
     invariant total_of(free) + granted(grants) == total_of(old free)
     invariant took_poorest(grants, proposal.needs, free)
     invariant served_in_order(grants, proposal)
-    invariant ran_dry(grants, proposal, free)
+    invariant served_across_regions(grants, proposal, free)
+    invariant room_left >= 0 and granted(grants) + room_left == room
+    invariant room_left == 0 or ran_dry(grants, proposal, free)
     invariant granted(grants)
-      == most_possible(proposal.targets[..done], proposal.needs, regions, old free)
-    invariant every region in 0..free.size {
+      == min(room, most_possible(proposal.targets[..done], proposal.needs, regions, old free))
+    invariant room_left == 0 or every region in 0..free.size {
       free[region].usable(proposal.needs)
           + most_from(region, proposal.targets[..done], proposal.needs, regions, old free)
         == (old free)[region].usable(proposal.needs)
@@ -117,12 +140,13 @@ fn draw_targets(regions: [Region], edit free: List<Budget>, proposal: Proposal) 
 
     region = find_region(regions, target.position)
     time = if region is some(at) {
-      free[at].draw(proposal.needs, target.minutes)
+      free[at].draw(proposal.needs, min(target.minutes, room_left))
     } else {
       Budget {}
     }
 
     proof one_more_target(proposal.targets, done, proposal.needs, regions, old free)
+    room_left -= time.total()
     grants.push(Grant { region, time })
   }
 

@@ -60,14 +60,16 @@ spec fn most_possible(
   range_list(0, regions.size).sum(region => most_from(region, targets, needs, regions, free))
 }
 
-// The proposal got all the time that could be found for it, or nothing if that was too little.
+// The proposal got all the time that could be found for it within its partner's room, or nothing if
+// that was too little.
 pub spec fn got_the_most(
   award: Award,
   proposal: Proposal,
   regions: [Region],
   free: [Budget],
+  room: Int,
 ) -> Bool {
-  most = most_possible(proposal.targets, proposal.needs, regions, free)
+  most = min(room, most_possible(proposal.targets, proposal.needs, regions, free))
   award.obtainable == most
     and (award.grants.size == 0) == (most < least_useful(proposal))
     and (award.grants.size == 0 or granted(award.grants) == most)
@@ -108,26 +110,45 @@ pub spec fn served_in_order(grants: [Grant], proposal: Proposal) -> Bool {
   }
 }
 
-// A target is only left short once all that it could use is gone from its region.
-spec fn ran_dry(grants: [Grant], proposal: Proposal, free: [Budget]) -> Bool {
-  grants.size <= proposal.targets.size and every i, grant in grants {
-    if grant.region is some(at) and grant.time.total() < proposal.targets[i].minutes {
-      at < free.size and free[at].usable(proposal.needs) == 0
+// A target only gets time once every earlier one, in any region, has all that it asked for or all
+// that the sky had for it. So the room goes to the earlier targets.
+pub spec fn served_across_regions(grants: [Grant], proposal: Proposal, free: [Budget]) -> Bool {
+  grants.size <= proposal.targets.size and every later in 0..grants.size {
+    every earlier in 0..later {
+      if grants[later].time.total() > 0 {
+        is_full_or_dry(grants[earlier], proposal.targets[earlier], proposal.needs, free)
+      }
     }
   }
 }
 
-// The free time couldn't bring a rejected proposal to its minimum, or add a minute to any other.
+// A target is only left short once all that it could use is gone from its region.
+spec fn ran_dry(grants: [Grant], proposal: Proposal, free: [Budget]) -> Bool {
+  grants.size <= proposal.targets.size and every i, grant in grants {
+    is_full_or_dry(grant, proposal.targets[i], proposal.needs, free)
+  }
+}
+
+spec fn is_full_or_dry(grant: Grant, target: Target, needs: Conditions, free: [Budget]) -> Bool {
+  if grant.region is some(at) and grant.time.total() < target.minutes {
+    at < free.size and free[at].usable(needs) == 0
+  }
+}
+
+// Within the room, the free time couldn't bring a rejected proposal to its minimum, or add a minute
+// to any other.
 pub spec fn has_no_use_for(
   free: [Budget],
   grants: [Grant],
   proposal: Proposal,
   regions: [Region],
+  room: Int,
 ) -> Bool {
   if grants.size == 0 {
-    most_possible(proposal.targets, proposal.needs, regions, free) < least_useful(proposal)
+    min(room, most_possible(proposal.targets, proposal.needs, regions, free))
+      < least_useful(proposal)
   } else {
-    ran_dry(grants, proposal, free)
+    granted(grants) == room or ran_dry(grants, proposal, free)
   }
 }
 
@@ -143,9 +164,10 @@ pub proof fn less_is_no_more_use(
   grants: [Grant],
   proposal: Proposal,
   regions: [Region],
+  room: Int,
 ) {
-  require has_no_use_for(before, grants, proposal, regions), is_no_more(after, before)
-  claim has_no_use_for(after, grants, proposal, regions)
+  require has_no_use_for(before, grants, proposal, regions, room), is_no_more(after, before)
+  claim has_no_use_for(after, grants, proposal, regions, room)
 
   prove every region in 0..after.size {
     0 <= after[region].usable(proposal.needs) <= before[region].usable(proposal.needs)
@@ -218,7 +240,7 @@ proof fn short_unless_all_fits(
   regions: [Region],
   free: [Budget],
 ) {
-  require free.size == regions.size, explains(shortages, proposal, regions, free)
+  require free.size == regions.size, explains_sky(shortages, proposal, regions, free)
 
   spec targets = proposal.targets
   spec most = most_possible(targets, proposal.needs, regions, free)

@@ -91,8 +91,33 @@ spec fn all_served_in_order(decisions: [Decision], semester: Semester) -> Bool {
   }
 }
 
-// A proposal was only cut or rejected if the earlier turns hadn't left it the time.
-spec fn all_got_the_most(decisions: [Decision], semester: Semester) -> Bool {
+// When its partner's room ran short, its earlier targets got that, whatever their regions.
+spec fn all_served_across_regions(decisions: [Decision], semester: Semester) -> Bool {
+  every turn, decision in decisions {
+    proposal_of(decision, semester) is some(proposal)
+      and served_across_regions(
+        decision.award.grants,
+        proposal,
+        free_after(decisions[..turn + 1], semester.regions),
+      )
+  }
+}
+
+// The rules that follow go by the ceilings that are reported, so this says what those have to be.
+spec fn are_ceilings_right(balances: [Balance], semester: Semester) -> Bool {
+  balances.size == semester.partners.size and every partner, balance in balances {
+    is_ceiling(balance.ceiling, semester.partners[partner], balance.entitled, semester)
+  }
+}
+
+spec fn are_within_ceilings(decisions: [Decision], ceilings: [i128?]) -> Bool {
+  every partner, ceiling in ceilings {
+    if ceiling is some(most) { charged_to(decisions, partner) <= most }
+  }
+}
+
+// A proposal was only cut or rejected if the earlier turns hadn't left it the time or the room.
+spec fn all_got_the_most(decisions: [Decision], semester: Semester, ceilings: [i128?]) -> Bool {
   every turn, decision in decisions {
     proposal_of(decision, semester) is some(proposal)
       and got_the_most(
@@ -100,12 +125,13 @@ spec fn all_got_the_most(decisions: [Decision], semester: Semester) -> Bool {
         proposal,
         semester.regions,
         free_after(decisions[..turn], semester.regions),
+        room_after(decisions[..turn], decision.partner, proposal, ceilings),
       )
   }
 }
 
 // A proposal's shortages are those that the earlier turns left it with.
-spec fn are_all_explained(decisions: [Decision], semester: Semester) -> Bool {
+spec fn are_all_explained(decisions: [Decision], semester: Semester, ceilings: [i128?]) -> Bool {
   every turn, decision in decisions {
     proposal_of(decision, semester) is some(proposal)
       and explains(
@@ -113,6 +139,7 @@ spec fn are_all_explained(decisions: [Decision], semester: Semester) -> Bool {
         proposal,
         semester.regions,
         free_after(decisions[..turn], semester.regions),
+        room_after(decisions[..turn], decision.partner, proposal, ceilings),
       )
   }
 }
@@ -126,11 +153,23 @@ spec fn are_all_told_why(decisions: [Decision], semester: Semester) -> Bool {
   }
 }
 
-// The telescope never stands idle in time that would have helped a proposal that went without.
-spec fn is_nothing_wasted(unbooked: [Budget], decisions: [Decision], semester: Semester) -> Bool {
-  every decision in decisions {
+// The telescope never stands idle in time that would have helped a proposal that went without,
+// within the room that it had.
+spec fn is_nothing_wasted(
+  unbooked: [Budget],
+  decisions: [Decision],
+  semester: Semester,
+  ceilings: [i128?],
+) -> Bool {
+  every turn, decision in decisions {
     proposal_of(decision, semester) is some(proposal)
-      and has_no_use_for(unbooked, decision.award.grants, proposal, semester.regions)
+      and has_no_use_for(
+        unbooked,
+        decision.award.grants,
+        proposal,
+        semester.regions,
+        room_after(decisions[..turn], decision.partner, proposal, ceilings),
+      )
   }
 }
 
@@ -182,6 +221,24 @@ spec fn all_minutes(semester: Semester) -> Int {
 spec fn proposal_of(decision: Decision, semester: Semester) -> Proposal? {
   partner = semester.partners.get(decision.partner) else return none
   partner.proposals.get(decision.rank)
+}
+
+spec fn ceilings_in(program: Program) -> [i128?] {
+  program.balances.map(balance => balance.ceiling)
+}
+
+// How much of the proposal these decisions leave room for, which is all of it without a ceiling.
+spec fn room_after(
+  decisions: [Decision],
+  partner: Int,
+  proposal: Proposal,
+  ceilings: [i128?],
+) -> Int {
+  if 0 <= partner < ceilings.size and ceilings[partner] is some(most) {
+    min(most - charged_to(decisions, partner), asked_for(proposal))
+  } else {
+    asked_for(proposal)
+  }
 }
 
 // What these decisions leave in each region.
@@ -241,16 +298,30 @@ proof fn still_nothing_wasted(
   after: [Budget],
   decisions: [Decision],
   semester: Semester,
+  ceilings: [i128?],
 ) {
-  require is_nothing_wasted(before, decisions, semester), is_no_more(after, before)
-  claim is_nothing_wasted(after, decisions, semester)
+  require is_nothing_wasted(before, decisions, semester, ceilings), is_no_more(after, before)
+  claim is_nothing_wasted(after, decisions, semester, ceilings)
 
-  prove every decision in decisions {
+  prove every turn, decision in decisions {
     proposal_of(decision, semester) is some(proposal)
-      and has_no_use_for(after, decision.award.grants, proposal, semester.regions)
+      and has_no_use_for(
+        after,
+        decision.award.grants,
+        proposal,
+        semester.regions,
+        room_after(decisions[..turn], decision.partner, proposal, ceilings),
+      )
   } by {
     if proposal_of(decision, semester) is some(proposal) {
-      less_is_no_more_use(before, after, decision.award.grants, proposal, semester.regions)
+      less_is_no_more_use(
+        before,
+        after,
+        decision.award.grants,
+        proposal,
+        semester.regions,
+        room_after(decisions[..turn], decision.partner, proposal, ceilings),
+      )
     }
   }
 }

@@ -170,6 +170,7 @@ fn turn_of(decision: telescope.Decision, merged: Semester) -> Turn {
       left = gone.left.flat_map(each => List<Text>.filled(each.minutes, each.conditions.name))
       "{merged.regions[gone.region].name} {gone.wanted} {gone.left.size} {left.join(",")}"
     }
+    :ceiling(wanted, room) => "ceiling {wanted} {room}"
   })
 
   Turn {

@@ -16,14 +16,25 @@ pub const max_carried = 60_000_000
 // for a debt.
 pub type CarriedMinutes = Int where -max_carried <= it <= max_carried
 
-pub data Semester { regions: List<Region>, partners: List<Partner> } where regions.size <= max_items
+pub const max_overshoot = 1_000
+
+// How far a partner may go past what it's entitled to and what it carried, as a percentage of them.
+pub type Overshoot = Int where 0 <= it <= max_overshoot
+
+pub data Semester {
+  regions: List<Region>,
+  partners: List<Partner>,
+  overshoot_percent: Overshoot? = none,  // Without one, only a partner with its own has a ceiling.
+} where regions.size <= max_items
+
 pub data Region { name: Text, area: Area, available: Budget }
 
 pub data Partner {
   name: Text,
   share: Share,
-  proposals: List<Proposal>,            // In the partner's own order, best first.
-  carried_minutes: CarriedMinutes = 0,  // The partners' have to add up to 0.
+  proposals: List<Proposal>,             // In the partner's own order, best first.
+  carried_minutes: CarriedMinutes = 0,   // The partners' have to add up to 0.
+  overshoot_percent: Overshoot? = none,  // This replaces the semester's.
 }
 
 pub data Proposal {

@@ -6,11 +6,12 @@ part shortage_terms
 
 import ./budget { Budget, Minutes }
 import ./conditions { Conditions }
-import ./semester { Proposal, Region, Target, find_region }
+import ./semester { Proposal, Region, Target, asked_for, find_region }
 
 pub type Shortage =
   | outside_regions(target: Size)  // The target with this index is in none of the regions.
   | exhausted(Exhausted)
+  | ceiling(wanted: Int, room: Int)  // Its partner had less room than its whole request.
 
 // A region in which the proposal's targets wanted more minutes than they could find.
 pub data Exhausted {
@@ -22,15 +23,28 @@ pub data Exhausted {
 // The minutes that were still free when the proposal's turn began.
 pub data Remainder { conditions: Conditions, minutes: Minutes }
 
-// Lists the targets that are outside every region, and then the regions that are short, both in the
-// order of the targets. `free` has a budget for each region.
+// Lists what the sky is short of, whatever the room, and then the ceiling if the room is too small.
+// `free` has a budget for each region.
 internal fn find_shortages(
   regions: [Region],
   free: [Budget],
   proposal: Proposal,
+  room: Int,
 ) -> List<Shortage> {
   require free.size == regions.size
-  claim explains(result, proposal, regions, free)
+  claim explains(result, proposal, regions, free, room)
+
+  var shortages = sky_shortages(regions, free, proposal)
+  wanted = proposal.requested()
+  if room < wanted { shortages.push(:ceiling(wanted, room)) }
+  shortages
+}
+
+// Lists the targets that are outside every region, and then the regions that are short, both in the
+// order of the targets.
+fn sky_shortages(regions: [Region], free: [Budget], proposal: Proposal) -> List<Shortage> {
+  require free.size == regions.size
+  claim explains_sky(result, proposal, regions, free)
 
   spec targets = proposal.targets
   var shortages = List<Shortage>(), wanted_by_region = Map<Size, Int>()

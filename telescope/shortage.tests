@@ -1,12 +1,12 @@
 import ./samples { proposal, region }
 
-fn shortages_of(asking: Proposal) -> List<Shortage> {
+fn shortages_of(asking: Proposal, room: Int? = none) -> List<Shortage> {
   regions = [
     region(:east, [(:bright_poor, 600), (:dark_steady, 30)]),
     region(:west, [(:dark_average, 45)]),
   ]
 
-  find_shortages(regions, regions.map(each => each.available), asking)
+  find_shortages(regions, regions.map(each => each.available), asking, room else asking.requested())
 }
 
 test "a proposal that just fits has no shortage" {
@@ -40,7 +40,15 @@ test "stray targets come first, and then regions in the order that time was aske
   listed = shortages_of(proposal("p", :dark_average, requests)).map(shortage => match shortage {
     :outside_regions(target) => "target {target}"
     :exhausted(exhausted) => "region {exhausted.region}"
+    :ceiling(_, _) => "ceiling"
   })
 
   expect listed == ["target 2", "target 4", "region 1", "region 0"]
+}
+
+test "a ceiling follows the sky's shortages and doesn't change them, whichever had less" {
+  asking = proposal("p", :dark_average, [(:gap, 5), (:east, 55)])
+  room = each(0, 29, 31, 59)
+  expect shortages_of(asking, room) == shortages_of(asking) + [Shortage.ceiling(60, room)]
+  expect shortages_of(asking, each(60, 61)).size == 2
 }

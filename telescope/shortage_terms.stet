@@ -10,8 +10,23 @@ pub spec fn wanted_in(region: Int, targets: [Target], regions: [Region]) -> Int 
   })
 }
 
-// Every shortage is real, none is missing, and each is listed once, in order.
+// The sky's shortages come first. The ceiling follows them exactly when the room is too small.
 pub spec fn explains(
+  shortages: [Shortage],
+  proposal: Proposal,
+  regions: [Region],
+  free: [Budget],
+  room: Int,
+) -> Bool {
+  if room >= asked_for(proposal) { return explains_sky(shortages, proposal, regions, free) }
+  shortages.last() is some(:ceiling(wanted, reported_room))
+    and wanted == asked_for(proposal)
+    and reported_room == room
+    and explains_sky(shortages[..shortages.size - 1], proposal, regions, free)
+}
+
+// Every shortage is a real one of sky, none is missing, and each is listed once, in order.
+pub spec fn explains_sky(
   shortages: [Shortage],
   proposal: Proposal,
   regions: [Region],
@@ -34,6 +49,7 @@ spec fn is_real(shortage: Shortage, proposal: Proposal, regions: [Region], free:
     :exhausted(exhausted) => is_short(exhausted.region, proposal, regions, free)
       and exhausted.wanted == wanted_in(exhausted.region, proposal.targets, regions)
       and is_what_was_left(exhausted.left, proposal.needs, free[exhausted.region])
+    :ceiling(_, _) => false
   }
 }
 
@@ -76,6 +92,7 @@ spec fn place_of(shortage: Shortage, targets: [Target], regions: [Region]) -> In
   match shortage {
     :outside_regions(index) => index
     :exhausted(exhausted) => targets.size + first_to_want(exhausted.region, targets, regions)
+    :ceiling(_, _) => 2 * targets.size
   }
 }
 

@@ -9,9 +9,10 @@ part merge_terms
 
 import ./award {
   Award, book, booked, got_the_most, granted, has_no_use_for, is_no_more, is_told_why, is_useful,
-  less_is_no_more_use, served_in_order, took_poorest, total_of,
+  less_is_no_more_use, served_across_regions, served_in_order, took_poorest, total_of,
 }
 import ./budget { Budget, Minutes, max_hours, max_items }
+import ./ceilings { ceiling_of, is_ceiling, room_for }
 import ./conditions { Conditions }
 import ./semester {
   CarriedMinutes, Partner, Problem, Proposal, Region, Semester, asked_for, has_problem, is_valid,
@@ -31,6 +32,7 @@ pub data Decision { partner: Size, rank: Size, award: Award }
 pub data Balance {
   entitled: Int,            // Its share of all the time in the semester.
   carried: CarriedMinutes,  // What it was owed when the semester began.
+  ceiling: i128?,           // The most that it could be given, if there was a limit.
   accepted: Int,            // What its proposals got.
   carry_forward: Int,       // What it's owed now, to give as next semester's `carried_minutes`.
 } where 0 <= entitled <= max_semester and 0 <= accepted <= max_semester
@@ -67,11 +69,20 @@ pub fn merge(semester: Semester) -> Program fails Problem {
   claim if succeeds { are_fair_turns(result.decisions, semester.partners) }
   claim if succeeds { all_took_poorest(result.decisions, semester) }
   claim if succeeds { all_served_in_order(result.decisions, semester) }
-  claim if succeeds { all_got_the_most(result.decisions, semester) }
-  claim if succeeds { are_all_explained(result.decisions, semester) }
+  claim if succeeds { all_served_across_regions(result.decisions, semester) }
+  claim if succeeds { are_ceilings_right(result.balances, semester) }
+  claim if succeeds { are_within_ceilings(result.decisions, ceilings_in(result)) }
+  claim if succeeds {
+    all_got_the_most(result.decisions, semester, ceilings_in(result))
+  }
+
+  claim if succeeds {
+    are_all_explained(result.decisions, semester, ceilings_in(result))
+  }
+
   claim if succeeds { are_all_told_why(result.decisions, semester) }
   claim if succeeds {
-    is_nothing_wasted(result.unbooked, result.decisions, semester)
+    is_nothing_wasted(result.unbooked, result.decisions, semester, ceilings_in(result))
   }
 
   claim if succeeds {
@@ -89,7 +100,9 @@ pub fn merge(semester: Semester) -> Program fails Problem {
 
   if semester.problem() is some(problem) { fail problem }
 
-  Semester { regions, partners } = semester
+  Semester { regions, partners, .. } = semester
+  entitled = share_out(semester.available(), partners)
+  ceilings = List.filled_by(partners.size, at => ceiling_of(partners[at], entitled[at], semester))
   var decisions = List<Decision>()
   var free = regions.map(region => region.available)
   var standings = partners.map(partner => Standing {
@@ -118,17 +131,21 @@ pub fn merge(semester: Semester) -> Program fails Problem {
     invariant are_fair_turns(decisions, partners)
     invariant all_took_poorest(decisions, semester)
     invariant all_served_in_order(decisions, semester)
-    invariant all_got_the_most(decisions, semester)
-    invariant are_all_explained(decisions, semester)
+    invariant all_served_across_regions(decisions, semester)
+    invariant are_within_ceilings(decisions, ceilings)
+    invariant all_got_the_most(decisions, semester, ceilings)
+    invariant are_all_explained(decisions, semester, ceilings)
     invariant are_all_told_why(decisions, semester)
-    invariant is_nothing_wasted(free, decisions, semester)
+    invariant is_nothing_wasted(free, decisions, semester, ceilings)
 
     partner = next_partner(standings) else break
     rank = partners[partner].proposals.size - standings[partner].waiting
     proof the_rest_is_free(free, decisions, regions)
     spec before = free
-    award = book(regions, edit free, partners[partner].proposals[rank])
-    proof still_nothing_wasted(before, free, decisions, semester)
+    proposal = partners[partner].proposals[rank]
+    room = room_for(proposal.requested(), standings[partner].minutes, ceilings[partner])
+    award = book(regions, edit free, proposal, room)
+    proof still_nothing_wasted(before, free, decisions, semester, ceilings)
 
     // A partner's minutes can't overflow, since they're a part of the semester's.
     prove all_minutes(semester) <= max_semester
@@ -141,8 +158,6 @@ pub fn merge(semester: Semester) -> Program fails Problem {
     proof the_rest_is_free(free, decisions, regions)
   }
 
-  entitled = share_out(semester.available(), partners)
-
   // Only booked time is divided for the carry forwards, so that somebody owes all that's owed.
   earned = share_out(standings.sum(standing => standing.minutes), partners)
   var balances = List<Balance>()
@@ -150,6 +165,7 @@ pub fn merge(semester: Semester) -> Program fails Problem {
     invariant balances.size == partner and every i, balance in balances {
       balance.entitled == entitled[i]
         and balance.carried == standings[i].carried
+        and balance.ceiling == ceilings[i]
         and balance.accepted == standings[i].minutes
         and balance.carry_forward == balance.carried + earned[i] - balance.accepted
     }
@@ -157,6 +173,7 @@ pub fn merge(semester: Semester) -> Program fails Problem {
     balances.push(Balance {
       entitled: entitled[partner],
       carried: standing.carried,
+      ceiling: ceilings[partner],
       accepted: standing.minutes,
       carry_forward: standing.carried + earned[partner] - standing.minutes,
     })

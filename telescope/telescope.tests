@@ -54,8 +54,8 @@ test "a balance is the partner's share of the semester, less what it got" {
     partner("B", 75, [hour("b1")]),
   ]))
   expect program.balances == [
-    Balance { entitled: 60, carried: 0, accepted: 120, carry_forward: -75 },
-    Balance { entitled: 180, carried: 0, accepted: 60, carry_forward: 75 },
+    Balance { entitled: 60, carried: 0, ceiling: none, accepted: 120, carry_forward: -75 },
+    Balance { entitled: 180, carried: 0, ceiling: none, accepted: 60, carry_forward: 75 },
   ]
   expect program.balances.map(balance => balance.remaining()) == [-60, 120]
   expect program.unbooked == [Budget.of([(:gray_average, 60)])]
@@ -67,6 +67,16 @@ test "a partner that's owed time goes first, and its balance counts what it carr
   semester = with_hours(3, [owing, owed])
   expect turns(semester) == "b1=60 b2=60 a1=60 a2=0"
   expect merge(semester).balances.map(balance => balance.remaining()) == [-10, 10]
+}
+
+test "a partner is held to its ceiling, though time goes unbooked, and a smaller proposal may fit" {
+  brief = proposal("a3", :bright_poor, [(:east, 39)])
+  keen = partner("A", 1, [hour("a1"), hour("a2"), brief, hour("a4")])
+  held = Semester { ..with_hours(3, [keen, partner("B", 1, [])]), overshoot_percent: 10 }
+  expect turns(held) == "a1=60 a2=0 a3=39 a4=0"
+  expect merge(held).decisions.map(decision => decision.award.shortages)
+    == [[], [:ceiling(60, 39)], [], [:ceiling(60, 0)]]
+  expect merge(held).unbooked == [Budget.of([(:gray_average, 81)])]
 }
 
 fn carry_forwards(semester: Semester) -> List<Int> {

@@ -1,0 +1,36 @@
+// Works out the most that each partner may be given.
+import ./semester { Partner, Semester }
+
+// Returns none if the partner has no ceiling. Eleven times the largest semester won't fit in an
+// Int.
+pub fn ceiling_of(partner: Partner, entitled: Int, semester: Semester) -> i128? {
+  claim is_ceiling(result, partner, entitled, semester)
+
+  percent = try (partner.overshoot_percent else semester.overshoot_percent)
+  max((i128(entitled) + partner.carried_minutes) * (100 + percent) / 100, 0)
+}
+
+// Returns how much of a request fits under the ceiling, for a partner that has `given` already.
+pub fn room_for(requested: Int, given: Int, ceiling: i128?) -> Int {
+  require requested >= 0, given >= 0, ceiling is none or (ceiling is some(most) and given <= most)
+
+  if ceiling is some(most) { Int(min(most - given, i128(requested))) } else { requested }
+}
+
+// The ceiling is the last whole minute within the overshoot, or 0 if even that is beyond it.
+pub spec fn is_ceiling(
+  ceiling: i128?,
+  partner: Partner,
+  entitled: Int,
+  semester: Semester,
+) -> Bool {
+  percent = match (partner.overshoot_percent, semester.overshoot_percent) {
+    (some(own), _) => own
+    (none, some(common)) => common
+    (none, none) => return ceiling is none
+  }
+
+  hundredths = (entitled + partner.carried_minutes) * (100 + percent)
+  ceiling is some(most)
+    and if hundredths < 0 { most == 0 } else { most * 100 <= hundredths < (most + 1) * 100 }
+}
