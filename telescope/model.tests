@@ -9,6 +9,7 @@ import ./telescope { merge }
 // Small amounts make ties, exact fits and near misses common.
 type Few = Int where 0 <= it <= 6
 type Count = Int where 1 <= it <= 4
+type Percent = Int where 0 <= it <= 150
 type Quality = Int where 0 <= it <= 2
 
 // A moon and a seeing, each from 0 for the poorest to 2 for the best.
@@ -17,7 +18,7 @@ data Minute { place: Place, sky: Sky } where place != :gap  // Only regions have
 data Ask { needs: Sky, first: (Place, Count), more: List<(Place, Few)>, minimum: Few? }
 
 // A member lent `lent` minutes to the one after it, or the last to the first.
-data Member { share: Count, lent: Few, asks: List<Ask> }
+data Member { share: Count, lent: Few, overshoot: Percent?, asks: List<Ask> }
 
 fn carried_by(index: Int, members: [Member]) -> Int {
   members[index].lent - members[(index - 1).floor_mod(members.size)].lent
@@ -40,7 +41,7 @@ fn Ask.stated_minimum(self) -> Int? { @minimum.map(minutes => min(minutes, @tota
 // What happened in one turn. `minutes` has a line for each minute, and `short` for each shortage.
 data Turn { partner: Int, rank: Int, obtainable: Int, minutes: List<Text>, short: List<Text> }
 
-fn model(supply: [Minute], members: [Member]) -> List<Turn> {
+fn model(supply: [Minute], members: [Member], ceilings: [Int?]) -> List<Turn> {
   var heap = supply.sorted_by(minute => minute.sky.value()), turns = List<Turn>()
   loop {
     waiting = List
@@ -55,10 +56,16 @@ fn model(supply: [Minute], members: [Member]) -> List<Turn> {
 
     rank = turns.count(turn => turn.partner == next)
     ask = members[next].asks[rank]
-    short = model_shortages(heap, ask)
+    had = turns.filter(turn => turn.partner == next).sum(turn => turn.minutes.size)
+    var short = model_shortages(heap, ask)
+    if ceilings[next] is some(most) and had + ask.total() > most {
+      short.push("ceiling {ask.total()} {most - had}")
+    }
+
     var left = copy heap, minutes = List<Text>()
     for target, (place, wanted) in ask.requests() {
       for _ in 0..wanted {
+        if ceilings[next] == had + minutes.size { break }
         at = left.find_where(minute => minute.place == place and minute.sky.will_do(ask.needs))
           else break
         minutes.push("{target} {place.name} {left.remove(at).sky.name()}")
@@ -116,6 +123,18 @@ fn model_entitlements(minutes: Int, members: [Member]) -> List<Int> {
   entitled
 }
 
+// Counts up for as long as one more minute is within the overshoot.
+fn model_ceilings(minutes: Int, members: [Member], overshoot: Percent?) -> List<Int?> {
+  entitled = model_entitlements(minutes, members)
+  List.filled_by(members.size, index => {
+    percent = try (members[index].overshoot else overshoot)
+    due = entitled[index] + carried_by(index, members)
+    var most = 0
+    while (most + 1 - due) * 100 <= due * percent { most += 1 }
+    most
+  })
+}
+
 fn model_carry_forwards(turns: [Turn], members: [Member]) -> List<Int> {
   var owed = model_entitlements(turns.sum(turn => turn.minutes.size), members)
   for turn in turns { owed[turn.partner] -= turn.minutes.size }
@@ -126,7 +145,7 @@ fn conditions_of(sky: Sky) -> Conditions {
   Conditions.from_name(sky.name()) else panic("every sky has a name")
 }
 
-fn semester_of(supply: [Minute], members: [Member]) -> Semester {
+fn semester_of(supply: [Minute], members: [Member], overshoot: Percent?) -> Semester {
   regions = [Place.east, Place.west].map(
     place => region(
       place,
@@ -149,10 +168,11 @@ fn semester_of(supply: [Minute], members: [Member]) -> Semester {
         proposal("{index}.{rank}", conditions_of(ask.needs), ask.requests(), ask.stated_minimum())
       }),
       carried: carried_by(index, members),
+      overshoot: members[index].overshoot,
     ),
   )
 
-  Semester { regions, partners }
+  Semester { regions, partners, overshoot_percent: overshoot }
 }
 
 fn turn_of(decision: telescope.Decision, merged: Semester) -> Turn {
@@ -182,14 +202,16 @@ fn turn_of(decision: telescope.Decision, merged: Semester) -> Turn {
   }
 }
 
-test "a merge matches the model" (heaps: List<(Minute, Count)>, members: List<Member>) {
+fn compare(heaps: [(Minute, Count)], members: [Member], overshoot: Percent?) {
   supply = heaps.flat_map(((minute, count)) => List.filled(count * count, minute))
-  merged = semester_of(supply, members)
+  merged = semester_of(supply, members, overshoot)
   program = merge(merged)
   decisions = program.decisions
   expect program.balances.map(balance => balance.entitled)
     == model_entitlements(supply.size, members)
-  turns = model(supply, members)
+  ceilings = model_ceilings(supply.size, members, overshoot)
+  expect program.balances.map(balance => balance.ceiling.map(most => Int(most))) == ceilings
+  turns = model(supply, members, ceilings)
   expect decisions.map(decision => turn_of(decision, merged)) == turns
   expect program.balances.map(balance => balance.carry_forward)
     == model_carry_forwards(turns, members)
@@ -199,4 +221,16 @@ test "a merge matches the model" (heaps: List<(Minute, Count)>, members: List<Me
     is_full = decision.award.verdict(decision.proposal(merged)) == :accepted
     expect decision.award.shortages.is_empty() == is_full
   }
+}
+
+test "a merge matches the model" (heaps: List<(Minute, Count)>, members: List<Member>) {
+  compare(heaps, members.map(member => Member { ..member, lent: 0, overshoot: none }), none)
+}
+
+test "so does one with carries and ceilings" (
+  heaps: List<(Minute, Count)>,
+  members: List<Member>,
+  overshoot: Percent?,
+) {
+  compare(heaps, members, overshoot)
 }

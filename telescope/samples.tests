@@ -1,7 +1,7 @@
 // Short ways for tests to build a semester.
 import ./budget { Budget, Minutes }
 import ./conditions { Conditions }
-import ./semester { CarriedMinutes, Partner, Proposal, Region, Share, Target }
+import ./semester { CarriedMinutes, Overshoot, Partner, Proposal, Region, Share, Target }
 import ./sky { Area, Position }
 
 // Tests use a sky with two regions, and a gap that neither of them covers.
@@ -36,6 +36,7 @@ pub fn partner(
   share: Share,
   take proposals: List<Proposal>,
   carried: CarriedMinutes = 0,
+  overshoot: Overshoot? = none,
 ) -> Partner {
-  Partner { name, share, proposals, carried_minutes: carried }
+  Partner { name, share, proposals, carried_minutes: carried, overshoot_percent: overshoot }
 }
