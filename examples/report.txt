@@ -20,9 +20,9 @@ CA-2      spring  12h00m  7h30m dark/average, 2h30m dark/steady
 CL-2      autumn   4h00m  1h00m dark/steady
 
 Balances
-Partner  Entitled  Carried  Accepted  Balance  Carry forward
-Canada     24h00m    0h00m    19h15m    4h45m         -1h06m
-Chile      16h00m    0h00m    11h00m    5h00m          1h06m
+Partner  Entitled  Carried  Ceiling  Accepted  Balance  Carry forward
+Canada     24h00m    0h00m        -    19h15m    4h45m         -1h06m
+Chile      16h00m    0h00m        -    11h00m    5h00m          1h06m
 
 Unbooked
 Region  Time

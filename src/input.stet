@@ -3,7 +3,9 @@ import json { Json }
 import telescope/budget { Budget, max_items }
 import telescope/conditions { Conditions, Moon, Seeing }
 import telescope/hours { Hours, minutes_down, minutes_up }
-import telescope/semester { Partner, Proposal, Region, Semester, Share, Target, max_carried }
+import telescope/semester {
+  Partner, Proposal, Region, Semester, Share, Target, max_carried, max_overshoot,
+}
 import telescope/sky { Area, Declination, Position, RightAscension }
 
 // An Int would refuse the 45.0 that a script may write, though that's a whole number.
@@ -12,8 +14,13 @@ type Whole = Decimal(0)
 type CarriedEntry = Whole
   where -max_carried <= it.units <= max_carried, "must be from -60,000,000 to 60,000,000 minutes"
 
-data SemesterEntry is Json { regions: List<RegionEntry>, partners: List<PartnerEntry> }
-  where regions.size <= max_items
+type OvershootEntry = Whole where 0 <= it.units <= max_overshoot, "must be from 0 to 1,000 percent"
+
+data SemesterEntry is Json {
+  overshoot_percent: OvershootEntry?,
+  regions: List<RegionEntry>,
+  partners: List<PartnerEntry>,
+} where regions.size <= max_items
 
 data RegionEntry {
   name: Text,
@@ -36,6 +43,7 @@ data PartnerEntry {
   name: Text,
   share: Share,
   carried_minutes: CarriedEntry = 0,
+  overshoot_percent: OvershootEntry?,
   proposals: List<ProposalEntry>,
 }
 
@@ -52,7 +60,11 @@ data TargetEntry { name: Text, ra: RightAscension, dec: Declination, hours: Hour
 // It's strict, since a misspelled "minimum_hours" or "dark" would quietly change who gets time.
 pub fn read_semester(source: [u8]) -> Semester fails json.Error {
   entry = json.decode_strict<SemesterEntry>(source)
-  Semester { regions: entry.regions.map(to_region), partners: entry.partners.map(to_partner) }
+  Semester {
+    regions: entry.regions.map(to_region),
+    partners: entry.partners.map(to_partner),
+    overshoot_percent: entry.overshoot_percent?.units,
+  }
 }
 
 fn to_region(entry: RegionEntry) -> Region {
@@ -84,6 +96,7 @@ fn to_partner(entry: PartnerEntry) -> Partner {
     share: entry.share,
     proposals: entry.proposals.map(to_proposal),
     carried_minutes: entry.carried_minutes.units,
+    overshoot_percent: entry.overshoot_percent?.units,
   }
 }
 

@@ -68,6 +68,11 @@ test "a carry that isn't whole or is out of range is refused, with its place" {
   expect refused("62.5", with_carry(wrong)) == "partners[0].carried_minutes"
 }
 
+test "an overshoot of null is one that's left out" {
+  source = sample.replace("62.5", `62.5, "overshoot_percent": null`)
+  expect read_semester(source) == read_semester(sample)
+}
+
 test "damaged input is refused or merged, and never panics" (position: u16, new_byte: u8?) {
   var source = copy sample.bytes
   index = Int(position) % source.size

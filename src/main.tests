@@ -79,3 +79,18 @@ test "carries that don't add up to 0, aren't whole or are out of range exit with
       == failure(1, `"partners[0].carried_minutes": must be from -60,000,000 to 60,000,000 minutes`)
   })
 }
+
+test "a wrong overshoot exits with 1, for the semester or for a partner" with scenarios {
+  with_tool(() => {
+    (percent, reason) = each(
+      ("-1", "must be from 0 to 1,000 percent"),
+      ("2.5", "must be a whole number"),
+      ("1001", "must be from 0 to 1,000 percent"),
+    )
+    member = "\"overshoot_percent\": {percent}, "
+    expect run_command("", input: example.replace(`"regions"`, member + `"regions"`))
+      == failure(1, "\"overshoot_percent\": {reason}")
+    expect run_command("", input: example.replace(`"share": 40`, member + `"share": 40`))
+      == failure(1, "\"partners[1].overshoot_percent\": {reason}")
+  })
+}

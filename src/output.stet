@@ -43,6 +43,7 @@ data BalanceEntry {
   partner: Text,
   entitled_minutes: Int,
   carried_minutes: Int,
+  ceiling_minutes: Int?,  // An i128 would be written in quotes.
   accepted_minutes: Int,
   balance_minutes: Int,
   carry_forward_minutes: Int,
@@ -59,6 +60,7 @@ pub fn write(semester: Semester, program: Program) -> Text {
       partner: semester.partners[partner].name,
       entitled_minutes: balance.entitled,
       carried_minutes: balance.carried,
+      ceiling_minutes: balance.ceiling.map(most => Int(most)),
       accepted_minutes: balance.accepted,
       balance_minutes: balance.remaining(),
       carry_forward_minutes: balance.carry_forward,

@@ -56,3 +56,15 @@ test "every part of a program is written" {
   read = input.read_semester(source)
   expect write(read, telescope.merge(read)) == expected.replace(" ", "").replace("\n", "") + "\n"
 }
+
+test "a ceiling is written in the balance, and its shortage has no region or target" {
+  read = input.read_semester(source.replace(`"share": 1`, `"share": 1, "overshoot_percent": 0`))
+  late = `"minutes":45}]}`
+  with_ceiling = expected
+    .replace(" ", "")
+    .replace("\n", "")
+    .replace(`"carried_minutes":0,`, `"carried_minutes":0,"ceiling_minutes":150,`)
+    .replace(`"left":[]}`, `"left":[]},{"wanted_minutes":225,"room_minutes":150,"left":[]}`)
+    .replace(late + "]}],", late + `,{"wanted_minutes":60,"room_minutes":45,"left":[]}]}],`)
+  expect write(read, telescope.merge(read)) == with_ceiling + "\n"
+}

@@ -82,20 +82,21 @@ fn shortage_row(semester: Semester, proposal: Proposal, shortage: Shortage) -> L
 
 fn balances(semester: Semester, program: Program) -> Text {
   var rows: List<List<Text>> = [
-    ["Partner", "Entitled", "Carried", "Accepted", "Balance", "Carry forward"],
+    ["Partner", "Entitled", "Carried", "Ceiling", "Accepted", "Balance", "Carry forward"],
   ]
   for partner, balance in program.balances {
     rows.push([
       semester.partners[partner].name,
       clock(balance.entitled),
       clock(balance.carried),
+      if balance.ceiling is some(most) { clock(Int(most)) } else { "-" },
       clock(balance.accepted),
       clock(balance.remaining()),
       clock(balance.carry_forward),
     ])
   }
 
-  section("Balances", rows, [:left, :right, :right, :right, :right, :right])
+  section("Balances", rows, [:left, :right, :right, :right, :right, :right, :right])
 }
 
 fn unbooked(semester: Semester, program: Program) -> Text {

@@ -39,9 +39,9 @@ const expected = `
   wide      west     1h00m  0h00m dark/average, 0h00m dark/steady
 
   Balances
-  Partner  Entitled  Carried  Accepted  Balance  Carry forward
-  A           1h30m    0h00m     2h00m   -0h30m         -1h00m
-  B           1h30m    0h00m     0h00m    1h30m          1h00m
+  Partner  Entitled  Carried  Ceiling  Accepted  Balance  Carry forward
+  A           1h30m    0h00m        -     2h00m   -0h30m         -1h00m
+  B           1h30m    0h00m        -     0h00m    1h30m          1h00m
 
   Unbooked
   Region  Time
@@ -52,4 +52,27 @@ const expected = `
 test "the tables show what went without, and a partner that's over its share" {
   read = input.read_semester(source)
   expect write(read, telescope.merge(read)) == expected + "\n"
+}
+
+const held_to_ceiling = `
+  Shortages
+  Proposal  Region  Wanted  Left at its turn
+  wide      -        0h30m  M87 is outside every region
+  wide      east     2h30m  0h00m dark/average, 2h00m dark/steady
+  wide      west     1h00m  0h00m dark/average, 0h00m dark/steady
+  wide      -        4h00m  room for 1h28m under its partner's ceiling
+
+  Balances
+  Partner  Entitled  Carried  Ceiling  Accepted  Balance  Carry forward
+  A           1h30m   -0h10m    1h28m     1h28m   -0h08m         -0h54m
+  B           1h30m    0h10m        -     0h00m    1h40m          0h54m
+  `
+
+test "the tables show what was carried, and tell a ceiling from a region" {
+  read = input.read_semester(
+    source
+      .replace(`"A",`, `"A", "carried_minutes": -10, "overshoot_percent": 10,`)
+      .replace(`"B",`, `"B", "carried_minutes": 10,`)
+  )
+  expect write(read, telescope.merge(read)).contains(held_to_ceiling)
 }
