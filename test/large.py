@@ -1,7 +1,8 @@
 #!/usr/bin/env python3
 # Merges an oversubscribed semester, far larger than a real one, with the built program. Then it
 # works out the whole program again in exact arithmetic and compares every field, which also checks
-# the reading and writing that the library's claims don't cover.
+# the reading and writing that the library's claims don't cover. It does that twice: with no carries
+# or ceilings, and then with the first semester's carry forwards and an overshoot.
 import json
 import math
 import os
@@ -62,21 +63,16 @@ partners = {
               "proposals": [make_proposal(f"P{p}-{rank}") for rank in range(PROPOSALS // 20)]}
     for p in range(20)
 }
-with open("large.json", "w") as file:
-    json.dump({"regions": regions, "partners": list(partners.values())}, file)
-
-command = [os.environ["PROGRAM"], "large.json"]
-subprocess.run(command, check=True, stdout=subprocess.DEVNULL)
-program = json.loads(subprocess.check_output(command + ["--json"]))
-
-free = {
-    (region["name"], moon, seeing): math.floor(minutes(region["hours"][moon][seeing]))
-    for region in regions for moon in MOONS for seeing in SEEINGS
-}
-total = sum(free.values())
-waiting = {name: partner["proposals"][::-1] for name, partner in partners.items()}
 shares = {name: partner["share"] for name, partner in partners.items()}
-got = dict.fromkeys(partners, 0)
+
+
+def run(semester):
+    with open("large.json", "w") as file:
+        json.dump(semester, file)
+
+    command = [os.environ["PROGRAM"], "large.json"]
+    subprocess.run(command, check=True, stdout=subprocess.DEVNULL)
+    return json.loads(subprocess.check_output(command + ["--json"]))
 
 
 def divide(count):
@@ -93,7 +89,7 @@ def amount(sky, count):
 
 
 # Works out every field of a proposal's decision, and books it.
-def decide(partner, proposal):
+def decide(partner, proposal, free, room):
     skies = [sky for sky in ORDER if MOONS.index(sky[0]) >= MOONS.index(proposal["moon"])
              and SEEINGS.index(sky[1]) >= SEEINGS.index(proposal["seeing"])]
     wanted, taken, bookings = Counter(), Counter(), []
@@ -101,7 +97,8 @@ def decide(partner, proposal):
         region, missing, time = region_of(target), math.ceil(minutes(target["hours"])), []
         wanted[region] += missing
         for sky in skies:
-            count = min(missing, free[(region, *sky)] - taken[(region, *sky)])
+            count = min(missing, free[(region, *sky)] - taken[(region, *sky)],
+                        room - sum(taken.values()))
             if count > 0:
                 time.append(amount(sky, count))
                 taken[(region, *sky)] += count
@@ -114,6 +111,9 @@ def decide(partner, proposal):
         for region, count in wanted.items() if count > sum(free[(region, *sky)] for sky in skies)
     ]
     requested, found = sum(wanted.values()), sum(taken.values())
+    if room < requested:
+        shortages.append({"wanted_minutes": requested, "room_minutes": room, "left": []})
+
     minimum = math.ceil(minutes(proposal["minimum_hours"]))
     accepted = found if found >= minimum else 0
     if accepted:
@@ -129,26 +129,61 @@ def decide(partner, proposal):
     }
 
 
-for decision in program["decisions"]:
-    name = min((name for name in partners if waiting[name]),
-               key=lambda name: (Fraction(got[name], shares[name]), -shares[name]))
-    expected = decide(name, waiting[name].pop())
-    assert decision == expected, (decision, expected)
-    assert bool(decision["shortages"]) == (decision["verdict"] != "accepted"), decision
-    got[name] += decision["accepted_minutes"]
+def check(semester):
+    program = run(semester)
+    free = {
+        (region["name"], moon, seeing): math.floor(minutes(region["hours"][moon][seeing]))
+        for region in regions for moon in MOONS for seeing in SEEINGS
+    }
+    entitled = divide(sum(free.values()))
+    waiting = {name: partner["proposals"][::-1] for name, partner in partners.items()}
+    carried = {name: partner.get("carried_minutes", 0) for name, partner in partners.items()}
+    got, ceilings = dict.fromkeys(partners, 0), {}
+    for name, partner in partners.items():
+        percent = partner.get("overshoot_percent", semester.get("overshoot_percent"))
+        if percent is not None:
+            ceilings[name] = max((entitled[name] + carried[name]) * (100 + percent) // 100, 0)
 
-assert min(free.values()) >= 0 and not any(waiting.values())
-assert {each["verdict"] for each in program["decisions"]} == {"accepted", "partial", "rejected"}
+    for decision in program["decisions"]:
+        name = min((name for name in partners if waiting[name]), key=lambda name: (
+            Fraction(got[name] - carried[name], shares[name]), -shares[name]))
+        expected = decide(name, waiting[name].pop(), free, ceilings.get(name, math.inf) - got[name])
+        assert decision == expected, (decision, expected)
+        assert bool(decision["shortages"]) == (decision["verdict"] != "accepted"), decision
+        got[name] += decision["accepted_minutes"]
 
-entitled, earned = divide(total), divide(sum(got.values()))
-assert program["balances"] == [
-    {"partner": name, "entitled_minutes": entitled[name], "carried_minutes": 0,
-     "accepted_minutes": got[name], "balance_minutes": entitled[name] - got[name],
-     "carry_forward_minutes": earned[name] - got[name]}
-    for name in partners
-]
-assert program["unbooked"] == [
-    {"region": name,
-     "time": [amount(sky, free[(name, *sky)]) for sky in ORDER if free[(name, *sky)]]}
-    for name in (region["name"] for region in regions)
-]
+    assert min(free.values()) >= 0 and not any(waiting.values())
+    assert all(got[name] <= ceiling for name, ceiling in ceilings.items())
+    assert {each["verdict"] for each in program["decisions"]} == {"accepted", "partial", "rejected"}
+
+    earned = divide(sum(got.values()))
+    assert program["balances"] == [
+        {"partner": name, "entitled_minutes": entitled[name], "carried_minutes": carried[name],
+         **({"ceiling_minutes": ceilings[name]} if name in ceilings else {}),
+         "accepted_minutes": got[name],
+         "balance_minutes": entitled[name] + carried[name] - got[name],
+         "carry_forward_minutes": carried[name] + earned[name] - got[name]}
+        for name in partners
+    ]
+    assert sum(balance["carry_forward_minutes"] for balance in program["balances"]) == 0
+    assert program["unbooked"] == [
+        {"region": name,
+         "time": [amount(sky, free[(name, *sky)]) for sky in ORDER if free[(name, *sky)]]}
+        for name in (region["name"] for region in regions)
+    ]
+    return program
+
+
+first = {"regions": regions, "partners": list(partners.values())}
+for index, balance in enumerate(check(first)["balances"]):
+    partner = partners[balance["partner"]]
+    partner["carried_minutes"] = balance["carry_forward_minutes"]
+    if index % 3 == 0:
+        partner["overshoot_percent"] = index * index
+
+second = check({**first, "overshoot_percent": 5})
+
+# The ceilings have to have both cut and rejected proposals, or they've hardly been tried.
+assert {each["verdict"] for each in second["decisions"]
+        if any("room_minutes" in shortage for shortage in each["shortages"])} \
+    == {"partial", "rejected"}
