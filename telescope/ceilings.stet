@@ -1,9 +1,24 @@
 // Works out the most that each partner may be given.
 import ./semester { Partner, Semester }
 
+// `entitled` and the result have an item for each partner.
+pub fn all_ceilings(semester: Semester, entitled: [Int]) -> List<i128?> {
+  require entitled.size == semester.partners.size
+  claim result.size == entitled.size and every i, ceiling in result {
+    is_ceiling(ceiling, semester.partners[i], entitled[i], semester)
+  }
+
+  var ceilings = List<i128?>()
+  for index, partner in semester.partners {
+    ceilings.push(ceiling_of(partner, entitled[index], semester))
+  }
+
+  ceilings
+}
+
 // Returns none if the partner has no ceiling. Eleven times the largest semester won't fit in an
 // Int.
-pub fn ceiling_of(partner: Partner, entitled: Int, semester: Semester) -> i128? {
+fn ceiling_of(partner: Partner, entitled: Int, semester: Semester) -> i128? {
   claim is_ceiling(result, partner, entitled, semester)
 
   percent = try (partner.overshoot_percent else semester.overshoot_percent)

@@ -12,7 +12,7 @@ import ./award {
   less_is_no_more_use, served_across_regions, served_in_order, took_poorest, total_of,
 }
 import ./budget { Budget, Minutes, max_hours, max_items }
-import ./ceilings { ceiling_of, is_ceiling, room_for }
+import ./ceilings { all_ceilings, is_ceiling, room_for }
 import ./conditions { Conditions }
 import ./semester {
   CarriedMinutes, Partner, Problem, Proposal, Region, Semester, asked_for, has_problem, is_valid,
@@ -101,8 +101,11 @@ pub fn merge(semester: Semester) -> Program fails Problem {
   if semester.problem() is some(problem) { fail problem }
 
   Semester { regions, partners, .. } = semester
-  entitled = share_out(semester.available(), partners)
-  ceilings = List.filled_by(partners.size, at => ceiling_of(partners[at], entitled[at], semester))
+  available = semester.available()
+  prove available == all_minutes(semester)
+  prove available <= max_semester
+  entitled = share_out(available, partners)
+  ceilings = all_ceilings(semester, entitled)
   var decisions = List<Decision>()
   var free = regions.map(region => region.available)
   var standings = partners.map(partner => Standing {
@@ -158,33 +161,70 @@ pub fn merge(semester: Semester) -> Program fails Problem {
     proof the_rest_is_free(free, decisions, regions)
   }
 
+  Program { decisions, balances: settle(semester, standings, entitled, ceilings), unbooked: free }
+}
+
+// Draws up each partner's account, once all the turns have been taken.
+fn settle(
+  semester: Semester,
+  standings: [Standing],
+  entitled: [Int],
+  ceilings: [i128?],
+) -> List<Balance> {
+  proved require standings.size == semester.partners.size,
+    entitled.size == standings.size,
+    ceilings.size == standings.size
+  proved require every part in entitled { 0 <= part <= max_semester }
+  proved require every standing in standings { standing.minutes >= 0 }
+  proved require standings.sum(standing => standing.minutes) <= max_semester
+  claim result.size == standings.size and every i, balance in result {
+    balance.carried == semester.partners[i].carried_minutes
+      and balance.accepted == standings[i].minutes
+  }
+
+  claim result.map(balance => balance.entitled) == entitled
+  claim result.map(balance => balance.ceiling) == ceilings
+  claim result.sum(balance => balance.accepted) == standings.sum(standing => standing.minutes)
+  claim are_carried_forward(result, semester)
+  claim result.sum(balance => balance.carry_forward)
+    == semester.partners.sum(partner => partner.carried_minutes)
+
   // Only booked time is divided for the carry forwards, so that somebody owes all that's owed.
-  earned = share_out(standings.sum(standing => standing.minutes), partners)
+  earned = share_out(standings.sum(standing => standing.minutes), semester.partners)
   var balances = List<Balance>()
-  for partner, standing in standings {
-    invariant balances.size == partner and every i, balance in balances {
+  for index, partner in semester.partners {
+    invariant balances.size == index and every i, balance in balances {
       balance.entitled == entitled[i]
-        and balance.carried == standings[i].carried
+        and balance.carried == semester.partners[i].carried_minutes
         and balance.ceiling == ceilings[i]
         and balance.accepted == standings[i].minutes
         and balance.carry_forward == balance.carried + earned[i] - balance.accepted
     }
 
+    invariant balances.sum(balance => balance.accepted)
+      == standings[..index].sum(standing => standing.minutes)
+    invariant balances.sum(balance => balance.carry_forward)
+      == semester.partners[..index].sum(each => each.carried_minutes)
+        + earned[..index].sum()
+        - standings[..index].sum(standing => standing.minutes)
+
+    accepted = standings[index].minutes
     balances.push(Balance {
-      entitled: entitled[partner],
-      carried: standing.carried,
-      ceiling: ceilings[partner],
-      accepted: standing.minutes,
-      carry_forward: standing.carried + earned[partner] - standing.minutes,
+      entitled: entitled[index],
+      carried: partner.carried_minutes,
+      ceiling: ceilings[index],
+      accepted,
+      carry_forward: partner.carried_minutes + earned[index] - accepted,
     })
   }
 
-  Program { decisions, balances, unbooked: free }
+  balances
 }
 
 fn share_out(minutes: Int, partners: [Partner]) -> List<Int> {
   require minutes >= 0
   claim result.size == 0 or result.sum() == minutes
+  claim result.size == partners.size and every part in result { 0 <= part <= minutes }
   claim is_fair_split(result, minutes, partners.map(partner => partner.share))
 
   if partners.is_empty() { return [] }
