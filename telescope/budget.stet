@@ -13,6 +13,11 @@ pub const max_items = 10_000_000_000
 
 pub type Minutes = Int where 0 <= it <= max_hours * 60
 
+// The most minutes that a semester can have.
+pub const max_semester = max_items * 9 * max_hours * 60
+
+pub type TotalMinutes = Int where 0 <= it <= max_semester
+
 // An amount of time for each of the conditions, in the order of `Conditions.all`.
 pub data Budget { minutes: [Minutes; 9] = [0; 9] }
 

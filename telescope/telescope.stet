@@ -11,7 +11,7 @@ import ./award {
   Award, book, booked, got_the_most, granted, has_no_use_for, is_no_more, is_told_why, is_useful,
   less_is_no_more_use, served_across_regions, served_in_order, took_poorest, total_of,
 }
-import ./budget { Budget, Minutes, max_hours, max_items }
+import ./budget { Budget, Minutes, TotalMinutes, max_semester }
 import ./ceilings { all_ceilings, is_ceiling, room_for }
 import ./conditions { Conditions }
 import ./semester {
@@ -22,20 +22,17 @@ import ./shares { is_fair_split, split }
 import ./shortage { explains }
 import ./turns { Standing, next_partner }
 
-// The most minutes that a semester can have.
-const max_semester = max_items * 9 * max_hours * 60
-
 // One turn. `partner` is an index into the semester's partners, and `rank` into its proposals.
 pub data Decision { partner: Size, rank: Size, award: Award }
 
 // A partner's account, in minutes.
 pub data Balance {
-  entitled: Int,            // Its share of all the time in the semester.
+  entitled: TotalMinutes,   // Its share of all the time in the semester.
   carried: CarriedMinutes,  // What it was owed when the semester began.
   ceiling: i128?,           // The most that it could be given, if there was a limit.
-  accepted: Int,            // What its proposals got.
+  accepted: TotalMinutes,   // What its proposals got.
   carry_forward: Int,       // What it's owed now, to give as next semester's `carried_minutes`.
-} where 0 <= entitled <= max_semester and 0 <= accepted <= max_semester
+}
 
 pub data Program {
   decisions: List<Decision>,  // One for each proposal, in the order that they were considered.
@@ -128,7 +125,6 @@ pub fn merge(semester: Semester) -> Program fails Problem {
     }
 
     invariant standings.sum(standing => standing.minutes) + total_of(free) == all_minutes(semester)
-    invariant every standing in standings { standing.minutes >= 0 }
     invariant are_all_useful(decisions, semester)
     invariant are_in_rank_order(decisions)
     invariant are_fair_turns(decisions, partners)
@@ -175,7 +171,6 @@ fn settle(
     entitled.size == standings.size,
     ceilings.size == standings.size
   proved require every part in entitled { 0 <= part <= max_semester }
-  proved require every standing in standings { standing.minutes >= 0 }
   proved require standings.sum(standing => standing.minutes) <= max_semester
   claim result.size == standings.size and every i, balance in result {
     balance.carried == semester.partners[i].carried_minutes

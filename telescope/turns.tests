@@ -1,6 +1,6 @@
 fn standing(
   share: Share,
-  minutes: Int,
+  minutes: TotalMinutes,
   waiting: Size = 1,
   carried: CarriedMinutes = 0,
 ) -> Standing {
