@@ -3,6 +3,7 @@ import server/scenarios { CommandResult, run_command, start_command }
 
 const example: Str = embed "../examples/semester.json"
 const example_report: Str = embed "../examples/report.txt"
+const next_example: Str = embed "../examples/next-semester.json"
 
 fn with_tool(scene: fn()) {
   scenarios.run(main, autostart: false, files: [("semester.json", example)], scene)
@@ -12,6 +13,23 @@ test "the example gives its report, from a file or from standard input" with sce
   with_tool(() => {
     expect run_command("semester.json") == CommandResult { stdout: example_report }
     expect run_command(each("", "-"), input: example) == CommandResult { stdout: example_report }
+  })
+}
+
+test "the example's carry forwards go into the next, as README.md shows" with scenarios {
+  with_tool(() => {
+    first = input.read_semester(example)
+    expect telescope.merge(first).balances.map(balance => balance.carry_forward)
+      == input.read_semester(next_example).partners.map(partner => Int(partner.carried_minutes))
+    expect run_command("", input: next_example).stdout.contains(`
+      Proposal  Region  Wanted  Left at its turn
+      CA-4      -       13h00m  room for 11h59m under its partner's ceiling
+
+      Balances
+      Partner  Entitled  Carried  Ceiling  Accepted  Balance  Carry forward
+      Canada     12h00m   -1h06m   11h59m    11h59m   -1h05m         -1h42m
+      Chile       8h00m    1h06m   10h00m     7h00m    2h06m          1h42m
+      `)
   })
 }
 
