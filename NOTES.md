@@ -2,10 +2,10 @@
 
 ## Open questions about the spec
 
-1. What should happen to a carry forward beyond 60,000,000 minutes, either way? A partner that
-   carries 60,000,000 and is then owed 300 more has a carry forward of 60,000,300, which the next
-   semester refuses. It's reported exactly, since capping it would stop the carry forwards from
-   adding up to 0. That's over a century of time, so only a test is likely to meet it.
+1. What should a proposal get if trimming to whole blocks takes it under its minimum? With blocks of
+   30, one that asks for 120 minutes with a minimum of 100, and finds 102, would be trimmed to 90,
+   which rule 2 forbids. It's rejected, and all 102 stay free. Giving it 100 or 102 instead would
+   charge its partner for a scrap of a block.
 
 ## Rules that must always hold
 
@@ -27,6 +27,8 @@
    millisecond from a target or a minimum.
 10. No partner gets a minute more than its ceiling.
 11. The carry forwards add up to exactly 0: every minute that one partner is owed, others owe.
+12. A proposal that finds its whole request gets exactly that, whatever the block.
+13. No partner is charged for a minute that was trimmed.
 
 ## Other rules
 
@@ -35,10 +37,18 @@
   partner then waits until everyone else is as full, or has run out of proposals.
 - A carry forward is carried + the partner's share of all the booked minutes − accepted. Those are
   divided as entitlements are, odd minutes included, so unbooked time earns nobody credit.
+- A carry forward beyond 60,000,000 minutes, either way, is reported exactly, and the next semester
+  refuses it.
 - A ceiling is (entitled + carried) × (100 + percent) ÷ 100, rounded down, and never below 0. The
   percent is the partner's own overshoot, or else the semester's. With neither, there's no ceiling.
-- A proposal finds the lesser of its partner's room and what the sky has for it. Its targets are
-  served in their listed order, across regions, until the room is used up.
+- A proposal finds the lesser of its partner's room and what the sky has for it. If that's less
+  than its whole request, its total, and not each target's, is rounded down to whole blocks. Its
+  targets are served in their listed order, across regions, until that total is used up.
+- A proposal is rejected if trimming leaves it nothing, or less than its minimum. So a rejected
+  proposal may have found its minimum, or more.
+- Trimmed minutes stay free for later proposals, and don't count against the partner's room or its
+  turn. If nobody takes them, they stay unbooked.
+- What a proposal found, and its shortages, are worked out before the trimming.
 - A partner at its ceiling still has every proposal considered, and a smaller one may fit after a
   larger one is rejected. Time that ceilings leave over stays unbooked.
 - Conditions are used in this order: bright/poor, bright/average, gray/poor, bright/steady,
@@ -73,6 +83,8 @@
 - Carried minutes are a whole number from -60,000,000 to 60,000,000, and an overshoot is one from 0
   to 1,000. In the JSON, 45.0 and 4.5e1 are whole too. An overshoot of null is one that's left out,
   so a partner can't use it to escape the semester's.
+- A block is a whole number of minutes from 1 to 1,440, and in the JSON, 30.0 and 3e1 are whole too.
+  If it's left out or null, nothing is trimmed.
 - A share is above 0, with at most six decimal places. One figure of hours is at most a million, and
   a list of regions or targets has at most ten billion, so that totals can't overflow.
 - The range of hours is checked on the float that's read. So digits that a float can't hold don't
