@@ -6,7 +6,7 @@ part award_terms
 
 import ./budget { Budget, max_items }
 import ./conditions { Conditions }
-import ./semester { Proposal, Region, Target, asked_for, find_region, least_useful }
+import ./semester { BlockMinutes, Proposal, Region, Target, asked_for, find_region, least_useful }
 import ./shortage {
   Shortage, explains, explains_sky, find_shortages, is_outside, is_short, wanted_in,
 }
@@ -16,7 +16,7 @@ pub data Grant { region: Size?, time: Budget }
 
 pub data Award {
   grants: List<Grant>,        // One for each target, in order, or none at all if it was rejected.
-  obtainable: Int,            // The minutes that could be found for it, even if they were too few.
+  obtainable: Int,            // The minutes found for it, before trimming and even if too few.
   shortages: List<Shortage>,  // Why that's less than it asked for, if it is.
 } where grants.size <= max_items
 
@@ -39,13 +39,15 @@ pub fn Award.verdict(self, proposal: Proposal) -> Verdict {
   if @minutes() < proposal.requested() { :partial } else { :accepted }
 }
 
-// Books as much of the proposal as fits, or nothing if that's less than its useful minimum.
-// `free` has a budget for each region, and `room` is the most that its partner may be given.
+// Books all of the proposal if it fits, or else as many whole blocks as do, or nothing if that's
+// less than its useful minimum. `free` has a budget for each region, and `room` is the most that
+// its partner may be given.
 internal fn book(
   regions: [Region],
   edit free: List<Budget>,
   proposal: Proposal,
   room: Int,
+  block: BlockMinutes = 1,
 ) -> Award {
   require free.size == regions.size, room >= 0
   claim free.size == regions.size
@@ -77,7 +79,19 @@ internal fn book(
   var left = copy free
   grants = draw_targets(regions, edit left, proposal, room)
   obtainable = grants.sum(grant => grant.time.total())
-  if obtainable < proposal.useful_minimum() { return Award { grants: [], obtainable, shortages } }
+  kept = if obtainable < proposal.requested() {
+    obtainable - obtainable % block
+  } else {
+    obtainable
+  }
+
+  if kept < proposal.useful_minimum() { return Award { grants: [], obtainable, shortages } }
+
+  // Drawing again leaves the trimmed minutes free, in the regions and conditions that they came
+  // from.
+  if kept < obtainable {
+    return Award { grants: draw_targets(regions, edit free, proposal, kept), obtainable, shortages }
+  }
 
   free = left
   Award { grants, obtainable, shortages }

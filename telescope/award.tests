@@ -61,3 +61,34 @@ test "room for a minute under the minimum gets nothing, and leaves the time for 
   expect free == all_free()
   expect book(regions(), edit free, deep, 31).minutes() == 31
 }
+
+test "a cut is trimmed in its total, from its last targets and their best conditions" {
+  var free = all_free()
+  wide = proposal("wide", :bright_poor, [(:west, 7), (:east, 99), (:west, 5)], minimum: 0)
+  award = book(regions(), edit free, wide, 111, block: 40)
+  expect award.obtainable == 102 and award.minutes() == 80
+  expect award.grants.map(grant => grant.time.total()) == [7, 73, 0]
+  expect free == [Budget.of([(:dark_steady, 17)]), Budget.of([(:gray_average, 38)])]
+}
+
+test "a whole request isn't trimmed, even if it's less than a block" {
+  var free = all_free()
+  snug = proposal("snug", :bright_poor, [(:west, 45)], minimum: 0)
+  expect book(regions(), edit free, snug, 45, block: each(1, 30, 45, 46, 1_440)).minutes() == 45
+}
+
+test "a cut that's trimmed to its minimum is kept" {
+  var free = all_free()
+  deep = proposal("deep", :bright_poor, [(:west, 60)], minimum: 30)
+  expect book(regions(), edit free, deep, 60, block: 30).minutes() == 30
+}
+
+test "a cut that's trimmed under its minimum, or to nothing, is rejected and books nothing" {
+  var free = all_free()
+  (minimum, block) = each((31, 30), (45, 30), (0, 46))
+  deep = proposal("deep", :bright_poor, [(:west, 60)], minimum)
+  award = book(regions(), edit free, deep, 60, block)
+  expect award.verdict(deep) == :rejected and award.obtainable == 45
+  expect award.shortages is [:exhausted(_)]
+  expect free == all_free()
+}

@@ -10,6 +10,7 @@ import ./telescope { merge }
 type Few = Int where 0 <= it <= 6
 type Count = Int where 1 <= it <= 4
 type Percent = Int where 0 <= it <= 150
+type Block = Int where 1 <= it <= 7
 type Quality = Int where 0 <= it <= 2
 
 // A moon and a seeing, each from 0 for the poorest to 2 for the best.
@@ -41,7 +42,7 @@ fn Ask.stated_minimum(self) -> Int? { @minimum.map(minutes => min(minutes, @tota
 // What happened in one turn. `minutes` has a line for each minute, and `short` for each shortage.
 data Turn { partner: Int, rank: Int, obtainable: Int, minutes: List<Text>, short: List<Text> }
 
-fn model(supply: [Minute], members: [Member], ceilings: [Int?]) -> List<Turn> {
+fn model(supply: [Minute], members: [Member], ceilings: [Int?], block: Block?) -> List<Turn> {
   var heap = supply.sorted_by(minute => minute.sky.value()), turns = List<Turn>()
   loop {
     waiting = List
@@ -62,19 +63,26 @@ fn model(supply: [Minute], members: [Member], ceilings: [Int?]) -> List<Turn> {
       short.push("ceiling {ask.total()} {most - had}")
     }
 
-    var left = copy heap, minutes = List<Text>()
+    var left = copy heap, minutes = List<Text>(), taken = List<Minute>()
     for target, (place, wanted) in ask.requests() {
       for _ in 0..wanted {
         if ceilings[next] == had + minutes.size { break }
         at = left.find_where(minute => minute.place == place and minute.sky.will_do(ask.needs))
           else break
+        taken.push(left[at])
         minutes.push("{target} {place.name} {left.remove(at).sky.name()}")
       }
     }
 
+    // One that was cut hands back its latest minutes until it has whole blocks.
     obtainable = minutes.size
-    if obtainable >= (ask.stated_minimum() else ask.total()) {
-      heap = left
+    while block is some(size) and obtainable < ask.total() and minutes.size % size != 0 {
+      _ = minutes.pop()
+      left.push(taken[minutes.size])
+    }
+
+    if minutes.size >= (ask.stated_minimum() else ask.total()) {
+      heap = left.sorted_by(minute => minute.sky.value())
     } else {
       minutes.clear()
     }
@@ -202,16 +210,16 @@ fn turn_of(decision: telescope.Decision, merged: Semester) -> Turn {
   }
 }
 
-fn compare(heaps: [(Minute, Count)], members: [Member], overshoot: Percent?) {
+fn compare(heaps: [(Minute, Count)], members: [Member], overshoot: Percent?, block: Block? = none) {
   supply = heaps.flat_map(((minute, count)) => List.filled(count * count, minute))
-  merged = semester_of(supply, members, overshoot)
+  merged = Semester { ..semester_of(supply, members, overshoot), block_minutes: block }
   program = merge(merged)
   decisions = program.decisions
   expect program.balances.map(balance => balance.entitled)
     == model_entitlements(supply.size, members)
   ceilings = model_ceilings(supply.size, members, overshoot)
   expect program.balances.map(balance => balance.ceiling.map(most => Int(most))) == ceilings
-  turns = model(supply, members, ceilings)
+  turns = model(supply, members, ceilings, block)
   expect decisions.map(decision => turn_of(decision, merged)) == turns
   expect program.balances.map(balance => balance.carry_forward)
     == model_carry_forwards(turns, members)
@@ -233,4 +241,13 @@ test "so does one with carries and ceilings" (
   overshoot: Percent?,
 ) {
   compare(heaps, members, overshoot)
+}
+
+test "so does one with blocks" (
+  heaps: List<(Minute, Count)>,
+  members: List<Member>,
+  overshoot: Percent?,
+  block: Block,
+) {
+  compare(heaps, members, overshoot, block)
 }

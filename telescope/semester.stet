@@ -21,10 +21,16 @@ pub const max_overshoot = 1_000
 // How far a partner may go past what it's entitled to and what it carried, as a percentage of them.
 pub type Overshoot = Int where 0 <= it <= max_overshoot
 
+pub const max_block = 1_440
+
+// The length of the blocks that the telescope's queue is scheduled in.
+pub type BlockMinutes = Int where 1 <= it <= max_block
+
 pub data Semester {
   regions: List<Region>,
   partners: List<Partner>,
   overshoot_percent: Overshoot? = none,  // Without one, only a partner with its own has a ceiling.
+  block_minutes: BlockMinutes? = none,   // A partial grant is rounded down to whole blocks.
 } where regions.size <= max_items
 
 pub data Region { name: Text, area: Area, available: Budget }

@@ -143,7 +143,7 @@ pub fn merge(semester: Semester) -> Program fails Problem {
     spec before = free
     proposal = partners[partner].proposals[rank]
     room = room_for(proposal.requested(), standings[partner].minutes, ceilings[partner])
-    award = book(regions, edit free, proposal, room)
+    award = book(regions, edit free, proposal, room, semester.block_minutes else 1)
     proof still_nothing_wasted(before, free, decisions, semester, ceilings)
 
     // A partner's minutes can't overflow, since they're a part of the semester's.
