@@ -1,100 +1,5 @@
 // Holds partners to their shares, from a semester's JSON to the JSON that's written for it.
-import json { Json }
-import telescope
-import ./input
-import ./output
-
-// The parts of the output that these tests read.
-data Merged is Json { decisions: List<Turn>, balances: List<Account>, unbooked: List<Place> }
-data Place { time: List<Amount> }
-data Amount { moon: Text, seeing: Text, minutes: Int }
-data Booking { target: Text, time: List<Amount> }
-data Lack { region: Text?, wanted_minutes: Int, room_minutes: Int?, left: List<Amount> }
-
-data Account {
-  entitled_minutes: Int,
-  ceiling_minutes: Int?,
-  balance_minutes: Int,
-  carry_forward_minutes: Int,
-}
-
-data Turn {
-  proposal: Text,
-  verdict: Text,
-  found_minutes: Int,
-  accepted_minutes: Int,
-  bookings: List<Booking>,
-  shortages: List<Lack>,
-}
-
-fn merged(source: Str) -> Merged {
-  semester = input.read_semester(source)
-  json.decode<Merged>(output.write(semester, telescope.merge(semester)))
-}
-
-fn total(time: [Amount]) -> Int { time.sum(amount => amount.minutes) }
-
-fn Lack.text(self) -> Text {
-  if @room_minutes is some(room) { return "ceiling: {@wanted_minutes} wanted, room {room}" }
-  "{@region else "-"}: {@wanted_minutes} wanted, {total(@left)} left"
-}
-
-fn Merged.turns(self) -> List<Text> {
-  @decisions.map(turn => {
-    lacks = turn.shortages.map(lack => " ({lack.text()})").join("")
-    "{turn.proposal} {turn.verdict}, found {turn.found_minutes}, got {turn.accepted_minutes}{lacks}"
-  })
-}
-
-fn Merged.entitled(self) -> List<Int> { @balances.map(each => each.entitled_minutes) }
-fn Merged.ceilings(self) -> List<Int?> { @balances.map(each => each.ceiling_minutes) }
-fn Merged.remaining(self) -> List<Int> { @balances.map(each => each.balance_minutes) }
-fn Merged.forwards(self) -> List<Int> { @balances.map(each => each.carry_forward_minutes) }
-fn Merged.idle(self) -> Int { @unbooked.sum(region => total(region.time)) }
-
-// Writes a JSON object, leaving out the members that have no value.
-fn object(members: [(Str, Str)]) -> Text {
-  given = members.filter(((_, value)) => value != "")
-  "\{" + given.map(((name, value)) => "\"{name}\": {value}").join(", ") + "}"
-}
-
-fn array(items: [Text]) -> Text { "[{items.join(", ")}]" }
-
-// A proposal with one target, which needs dark and steady time.
-fn ask(name: Str, hours: Str, minimum: Str = "") -> Text {
-  object([
-    ("name", json.quote(name)),
-    ("moon", `"dark"`),
-    ("seeing", `"steady"`),
-    ("minimum_hours", minimum),
-    ("targets", `[{"name": "t", "ra": 0, "dec": 0, "hours": ` + hours + "}]"),
-  ])
-}
-
-fn partner(
-  name: Str,
-  proposals: [Text],
-  share: Str = "1",
-  carried: Str = "",
-  overshoot: Str = "",
-) -> Text {
-  object([
-    ("name", json.quote(name)),
-    ("share", share),
-    ("carried_minutes", carried),
-    ("overshoot_percent", overshoot),
-    ("proposals", array(proposals)),
-  ])
-}
-
-// One region covers the whole sky, and all of its time is dark and steady.
-fn sky(hours: Str, partners: [Text], overshoot: Str = "") -> Text {
-  object([
-    ("overshoot_percent", overshoot),
-    ("regions", `[{"name": "sky", "hours": {"dark": {"steady": ` + hours + "}}}]"),
-    ("partners", array(partners)),
-  ])
-}
+import ./cases { ask, merged, partner, sky }
 
 fn large_and_small() -> List<Text> {
   [partner("A", [ask("A-1", "8", minimum: "2")]), partner("B", [ask("B-1", "4")])]
@@ -172,10 +77,7 @@ test "targets are served in order across regions, poorest first, until the room 
   expect program.turns() == [
     "A-1 partial, found 210, got 210 (west: 120 wanted, 60 left) (ceiling: 360 wanted, room 210)",
   ]
-  booked = program.decisions[0].bookings.flat_map(
-    booking => booking.time.map(time => "{booking.target} {time.minutes} {time.moon}/{time.seeing}")
-  )
-  expect booked
+  expect program.decisions[0].booked()
     == ["E1 60 bright/poor", "E1 60 dark/steady", "W1 60 bright/poor", "E2 30 dark/steady"]
 }
 

@@ -1,0 +1,103 @@
+// Short ways for tests to write a semester's JSON, and to read the JSON that's written for it.
+import json { Json }
+import telescope
+import ./input
+import ./output
+
+// The parts of the output that these tests read.
+pub data Merged is Json { decisions: List<Turn>, balances: List<Account>, unbooked: List<Place> }
+pub data Place { time: List<Amount> }
+pub data Amount { moon: Text, seeing: Text, minutes: Int }
+pub data Booking { target: Text, time: List<Amount> }
+pub data Lack { region: Text?, wanted_minutes: Int, room_minutes: Int?, left: List<Amount> }
+
+pub data Account {
+  entitled_minutes: Int,
+  ceiling_minutes: Int?,
+  balance_minutes: Int,
+  carry_forward_minutes: Int,
+}
+
+pub data Turn {
+  proposal: Text,
+  verdict: Text,
+  found_minutes: Int,
+  accepted_minutes: Int,
+  bookings: List<Booking>,
+  shortages: List<Lack>,
+}
+
+pub fn merged(source: Str) -> Merged {
+  semester = input.read_semester(source)
+  json.decode<Merged>(output.write(semester, telescope.merge(semester)))
+}
+
+fn total(time: [Amount]) -> Int { time.sum(amount => amount.minutes) }
+
+fn Lack.text(self) -> Text {
+  if @room_minutes is some(room) { return "ceiling: {@wanted_minutes} wanted, room {room}" }
+  "{@region else "-"}: {@wanted_minutes} wanted, {total(@left)} left"
+}
+
+pub fn Turn.booked(self) -> List<Text> {
+  @bookings.flat_map(
+    booking => booking.time.map(time => "{booking.target} {time.minutes} {time.moon}/{time.seeing}")
+  )
+}
+
+pub fn Merged.turns(self) -> List<Text> {
+  @decisions.map(turn => {
+    lacks = turn.shortages.map(lack => " ({lack.text()})").join("")
+    "{turn.proposal} {turn.verdict}, found {turn.found_minutes}, got {turn.accepted_minutes}{lacks}"
+  })
+}
+
+pub fn Merged.entitled(self) -> List<Int> { @balances.map(each => each.entitled_minutes) }
+pub fn Merged.ceilings(self) -> List<Int?> { @balances.map(each => each.ceiling_minutes) }
+pub fn Merged.remaining(self) -> List<Int> { @balances.map(each => each.balance_minutes) }
+pub fn Merged.forwards(self) -> List<Int> { @balances.map(each => each.carry_forward_minutes) }
+pub fn Merged.idle(self) -> Int { @unbooked.sum(region => total(region.time)) }
+
+// Writes a JSON object, leaving out the members that have no value.
+fn object(members: [(Str, Str)]) -> Text {
+  given = members.filter(((_, value)) => value != "")
+  "\{" + given.map(((name, value)) => "\"{name}\": {value}").join(", ") + "}"
+}
+
+fn array(items: [Text]) -> Text { "[{items.join(", ")}]" }
+
+// A proposal with one target, which needs dark and steady time.
+pub fn ask(name: Str, hours: Str, minimum: Str = "") -> Text {
+  object([
+    ("name", json.quote(name)),
+    ("moon", `"dark"`),
+    ("seeing", `"steady"`),
+    ("minimum_hours", minimum),
+    ("targets", `[{"name": "t", "ra": 0, "dec": 0, "hours": ` + hours + "}]"),
+  ])
+}
+
+pub fn partner(
+  name: Str,
+  proposals: [Text],
+  share: Str = "1",
+  carried: Str = "",
+  overshoot: Str = "",
+) -> Text {
+  object([
+    ("name", json.quote(name)),
+    ("share", share),
+    ("carried_minutes", carried),
+    ("overshoot_percent", overshoot),
+    ("proposals", array(proposals)),
+  ])
+}
+
+// One region covers the whole sky, and all of its time is dark and steady.
+pub fn sky(hours: Str, partners: [Text], overshoot: Str = "") -> Text {
+  object([
+    ("overshoot_percent", overshoot),
+    ("regions", `[{"name": "sky", "hours": {"dark": {"steady": ` + hours + "}}}]"),
+    ("partners", array(partners)),
+  ])
+}
