@@ -67,13 +67,13 @@ fn object(members: [(Str, Str)]) -> Text {
 fn array(items: [Text]) -> Text { "[{items.join(", ")}]" }
 
 // A proposal with one target, which needs dark and steady time.
-pub fn ask(name: Str, hours: Str, minimum: Str = "") -> Text {
+pub fn ask(name: Str, hours: Str, minimum: Str = "", ra: Str = "0") -> Text {
   object([
     ("name", json.quote(name)),
     ("moon", `"dark"`),
     ("seeing", `"steady"`),
     ("minimum_hours", minimum),
-    ("targets", `[{"name": "t", "ra": 0, "dec": 0, "hours": ` + hours + "}]"),
+    ("targets", array([object([("name", `"t"`), ("ra", ra), ("dec", "0"), ("hours", hours)])])),
   ])
 }
 
@@ -94,9 +94,10 @@ pub fn partner(
 }
 
 // One region covers the whole sky, and all of its time is dark and steady.
-pub fn sky(hours: Str, partners: [Text], overshoot: Str = "") -> Text {
+pub fn sky(hours: Str, partners: [Text], overshoot: Str = "", block: Str = "") -> Text {
   object([
     ("overshoot_percent", overshoot),
+    ("block_minutes", block),
     ("regions", `[{"name": "sky", "hours": {"dark": {"steady": ` + hours + "}}}]"),
     ("partners", array(partners)),
   ])

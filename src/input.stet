@@ -4,7 +4,7 @@ import telescope/budget { Budget, max_items }
 import telescope/conditions { Conditions, Moon, Seeing }
 import telescope/hours { Hours, minutes_down, minutes_up }
 import telescope/semester {
-  Partner, Proposal, Region, Semester, Share, Target, max_carried, max_overshoot,
+  Partner, Proposal, Region, Semester, Share, Target, max_block, max_carried, max_overshoot,
 }
 import telescope/sky { Area, Declination, Position, RightAscension }
 
@@ -16,8 +16,11 @@ type CarriedEntry = Whole
 
 type OvershootEntry = Whole where 0 <= it.units <= max_overshoot, "must be from 0 to 1,000 percent"
 
+type BlockEntry = Whole where 1 <= it.units <= max_block, "must be from 1 to 1,440 minutes"
+
 data SemesterEntry is Json {
   overshoot_percent: OvershootEntry?,
+  block_minutes: BlockEntry?,
   regions: List<RegionEntry>,
   partners: List<PartnerEntry>,
 } where regions.size <= max_items
@@ -64,6 +67,7 @@ pub fn read_semester(source: [u8]) -> Semester fails json.Error {
     regions: entry.regions.map(to_region),
     partners: entry.partners.map(to_partner),
     overshoot_percent: entry.overshoot_percent?.units,
+    block_minutes: entry.block_minutes?.units,
   }
 }
 

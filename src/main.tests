@@ -112,3 +112,17 @@ test "a wrong overshoot exits with 1, for the semester or for a partner" with sc
       == failure(1, "\"partners[1].overshoot_percent\": {reason}")
   })
 }
+
+test "a wrong block exits with 1" with scenarios {
+  with_tool(() => {
+    (minutes, reason) = each(
+      ("0", "must be from 1 to 1,440 minutes"),
+      ("-30", "must be from 1 to 1,440 minutes"),
+      ("7.5", "must be a whole number"),
+      ("1441", "must be from 1 to 1,440 minutes"),
+    )
+    member = "\"block_minutes\": {minutes}, "
+    expect run_command("", input: example.replace(`"regions"`, member + `"regions"`))
+      == failure(1, "\"block_minutes\": {reason}")
+  })
+}

@@ -1,0 +1,114 @@
+// Trims partial grants to whole blocks, from a semester's JSON to the JSON that's written for it.
+import ./cases { Amount, ask, merged, partner, sky }
+
+fn cut_and_brief() -> List<Text> {
+  [partner("A", [ask("A-1", "2", minimum: "1")]), partner("B", [ask("B-1", "0.2")])]
+}
+
+test "a cut is trimmed to whole blocks, and a later proposal can have the rest" {
+  program = merged(sky("1.7", cut_and_brief(), block: each("30", "30.0", "3e1")))
+  expect program.turns() == [
+    "A-1 partial, found 102, got 90 (sky: 120 wanted, 102 left)",
+    "B-1 accepted, found 12, got 12",
+  ]
+  expect program.idle() == 0
+  expect program.remaining() == [-39, 39] and program.forwards() == [-39, 39]
+}
+
+test "nothing is trimmed if the block is left out, null or 1" {
+  expect merged(sky("1.7", cut_and_brief(), block: each("", "null", "1"))).turns() == [
+    "A-1 partial, found 102, got 102 (sky: 120 wanted, 102 left)",
+    "B-1 rejected, found 0, got 0 (sky: 12 wanted, 0 left)",
+  ]
+}
+
+test "a ceiling's cut is trimmed too, and the trimmed minutes stay in the partner's room" {
+  asks = [ask("A-1", "8", minimum: "2"), ask("A-2", "0.25")]
+  program = merged(sky("10", [partner("A", asks), partner("B", [])], overshoot: "15", block: "30"))
+  expect program.turns() == [
+    "A-1 partial, found 345, got 330 (ceiling: 480 wanted, room 345)",
+    "A-2 accepted, found 15, got 15",
+  ]
+  expect program.ceilings() == [345, 345] and program.idle() == 255
+  expect program.remaining() == [-45, 300] and program.forwards() == [-172, 172]
+}
+
+test "neither a whole request nor a cut that's already whole blocks is trimmed" {
+  partners = [partner("A", [ask("A-1", "0.75")]), partner("B", [ask("B-1", "3", minimum: "1")])]
+  expect merged(sky("2.75", partners, block: "30")).turns() == [
+    "A-1 accepted, found 45, got 45",
+    "B-1 partial, found 120, got 120 (sky: 180 wanted, 120 left)",
+  ]
+}
+
+// The hours are JSON objects, and the block is 30.
+fn east_and_west(east_hours: Str, west_hours: Str, partners: [Text]) -> Text {
+  `
+    {
+      "block_minutes": 30,
+      "regions": [
+        {"name": "east", "ra_to": 180, "hours": EAST},
+        {"name": "west", "ra_from": 180, "hours": WEST}
+      ],
+      "partners": [PARTNERS]
+    }
+    `
+    .replace("EAST", east_hours)
+    .replace("WEST", west_hours)
+    .replace("PARTNERS", partners.join(", "))
+}
+
+const wide = `
+  {"name": "A-1", "moon": "bright", "seeing": "poor", "minimum_hours": 1, "targets": [
+    {"name": "E1", "ra": 90, "dec": 0, "hours": 2},
+    {"name": "W1", "ra": 270, "dec": 0, "hours": 1}
+  ]}
+  `
+
+test "targets are served in order, poorest first, until the trimmed total is used up" {
+  program = merged(
+    east_and_west(
+      `{"bright": {"poor": 1}, "dark": {"steady": 0.75}}`,
+      `{"bright": {"poor": 0.2}}`,
+      [partner("A", [wide]), partner("B", [])],
+    )
+  )
+  expect program.turns()
+    == ["A-1 partial, found 117, got 90 (east: 120 wanted, 105 left) (west: 60 wanted, 12 left)"]
+  expect program.decisions[0].booked() == ["E1 60 bright/poor", "E1 30 dark/steady"]
+  expect program.unbooked.map(region => region.time) == [
+    [Amount { moon: "dark", seeing: "steady", minutes: 15 }],
+    [Amount { moon: "bright", seeing: "poor", minutes: 12 }],
+  ]
+}
+
+test "trimmed minutes don't count against a partner's turn" {
+  program = merged(east_and_west(`{"dark": {"steady": 1.7}}`, `{"dark": {"steady": 2.6}}`, [
+    partner("A", [ask("A-1", "2", minimum: "1", ra: "90"), ask("A-2", "1", ra: "270")]),
+    partner("B", [ask("B-1", "1.6", ra: "270"), ask("B-2", "1", ra: "270")]),
+  ]))
+  expect program.turns() == [
+    "A-1 partial, found 102, got 90 (east: 120 wanted, 102 left)",
+    "B-1 accepted, found 96, got 96",
+    "A-2 accepted, found 60, got 60",
+    "B-2 rejected, found 0, got 0 (west: 60 wanted, 0 left)",
+  ]
+}
+
+test "a block may be a whole day" {
+  partners = [partner("A", [ask("A-1", "60", minimum: "10")]), partner("B", [])]
+  expect merged(sky("50", partners, block: "1440")).turns()
+    == ["A-1 partial, found 3000, got 2880 (sky: 3600 wanted, 3000 left)"]
+}
+
+test "a proposal that's trimmed under its minimum is rejected, and its partner goes again" {
+  partners = [
+    partner("A", [ask("A-1", "2", minimum: "1.6"), ask("A-2", "1.7")]),
+    partner("B", [ask("B-1", "0.2")]),
+  ]
+  expect merged(sky("1.7", partners, block: "30")).turns() == [
+    "A-1 rejected, found 102, got 0 (sky: 120 wanted, 102 left)",
+    "A-2 accepted, found 102, got 102",
+    "B-1 rejected, found 0, got 0 (sky: 12 wanted, 0 left)",
+  ]
+}
