@@ -1,8 +1,9 @@
 #!/usr/bin/env python3
 # Merges an oversubscribed semester, far larger than a real one, with the built program. Then it
 # works out the whole program again in exact arithmetic and compares every field, which also checks
-# the reading and writing that the library's claims don't cover. It does that twice: with no carries
-# or ceilings, and then with the first semester's carry forwards and an overshoot.
+# the reading and writing that the library's claims don't cover. It does that three times: with no
+# carries or ceilings, with the first semester's carry forwards and an overshoot, and then with
+# blocks too.
 import json
 import math
 import os
@@ -88,8 +89,19 @@ def amount(sky, count):
     return {"moon": sky[0], "seeing": sky[1], "minutes": count}
 
 
+# Takes the latest minutes back out of the bookings, and out of what they've taken.
+def trim(bookings, taken, excess):
+    for booking in reversed(bookings):
+        for time in reversed(booking["time"]):
+            count = min(excess, time["minutes"])
+            time["minutes"] -= count
+            taken[(booking["region"], time["moon"], time["seeing"])] -= count
+            excess -= count
+        booking["time"] = [time for time in booking["time"] if time["minutes"]]
+
+
 # Works out every field of a proposal's decision, and books it.
-def decide(partner, proposal, free, room):
+def decide(partner, proposal, free, room, block):
     skies = [sky for sky in ORDER if MOONS.index(sky[0]) >= MOONS.index(proposal["moon"])
              and SEEINGS.index(sky[1]) >= SEEINGS.index(proposal["seeing"])]
     wanted, taken, bookings = Counter(), Counter(), []
@@ -114,8 +126,11 @@ def decide(partner, proposal, free, room):
     if room < requested:
         shortages.append({"wanted_minutes": requested, "room_minutes": room, "left": []})
 
-    minimum = math.ceil(minutes(proposal["minimum_hours"]))
-    accepted = found if found >= minimum else 0
+    if block and found < requested:
+        trim(bookings, taken, found % block)
+
+    minimum, kept = math.ceil(minutes(proposal["minimum_hours"])), sum(taken.values())
+    accepted = kept if kept >= minimum else 0
     if accepted:
         for slot, count in taken.items():
             free[slot] -= count
@@ -147,7 +162,8 @@ def check(semester):
     for decision in program["decisions"]:
         name = min((name for name in partners if waiting[name]), key=lambda name: (
             Fraction(got[name] - carried[name], shares[name]), -shares[name]))
-        expected = decide(name, waiting[name].pop(), free, ceilings.get(name, math.inf) - got[name])
+        room = ceilings.get(name, math.inf) - got[name]
+        expected = decide(name, waiting[name].pop(), free, room, semester.get("block_minutes"))
         assert decision == expected, (decision, expected)
         assert bool(decision["shortages"]) == (decision["verdict"] != "accepted"), decision
         got[name] += decision["accepted_minutes"]
@@ -186,4 +202,11 @@ second = check({**first, "overshoot_percent": 5})
 # The ceilings have to have both cut and rejected proposals, or they've hardly been tried.
 assert {each["verdict"] for each in second["decisions"]
         if any("room_minutes" in shortage for shortage in each["shortages"])} \
+    == {"partial", "rejected"}
+
+third = check({**first, "overshoot_percent": 5, "block_minutes": 30})
+
+# Likewise, trimming has to have both cut and rejected proposals that had found their minimum.
+assert {each["verdict"] for each in third["decisions"]
+        if each["minimum_minutes"] <= each["found_minutes"] != each["accepted_minutes"]} \
     == {"partial", "rejected"}
