@@ -63,10 +63,11 @@ internal fn book(
   claim took_poorest(result.grants, proposal.needs, free)
   claim served_in_order(result.grants, proposal)
   claim served_across_regions(result.grants, proposal, free)
-  claim got_the_most(result, proposal, regions, old free, room)
+  claim got_the_most(result, proposal, regions, old free, room, block)
+  claim is_whole_or_in_blocks(result, proposal, block)
   claim explains(result.shortages, proposal, regions, old free, room)
   claim is_told_why(result, proposal)
-  claim has_no_use_for(free, result.grants, proposal, regions, room)
+  claim has_no_use_for(free, result, proposal, regions, room, block)
   claim is_no_more(free, old free)
 
   shortages = find_shortages(regions, free, proposal, room)
@@ -77,24 +78,31 @@ internal fn book(
     free,
   )
   var left = copy free
-  grants = draw_targets(regions, edit left, proposal, room)
+  var grants = draw_targets(regions, edit left, proposal, room)
   obtainable = grants.sum(grant => grant.time.total())
-  kept = if obtainable < proposal.requested() {
-    obtainable - obtainable % block
-  } else {
-    obtainable
-  }
-
+  prove obtainable == min(room, most_possible(proposal.targets, proposal.needs, regions, free))
+  kept = trim(obtainable, proposal, block)
   if kept < proposal.useful_minimum() { return Award { grants: [], obtainable, shortages } }
 
-  // Drawing again leaves the trimmed minutes free, in the regions and conditions that they came
-  // from.
+  // Drawing again, with less room, leaves the trimmed minutes free.
   if kept < obtainable {
-    return Award { grants: draw_targets(regions, edit free, proposal, kept), obtainable, shortages }
+    left = free
+    grants = draw_targets(regions, edit left, proposal, kept)
   }
 
+  prove granted(grants) == kept
+  proof booking_keeps_the_most(free, left, grants, proposal, regions)
   free = left
   Award { grants, obtainable, shortages }
+}
+
+// Rounds the minutes that a proposal found down to whole blocks, unless they're its whole request.
+fn trim(found: Int, proposal: Proposal, block: BlockMinutes) -> Int {
+  require found >= 0
+  claim result == after_trimming(found, proposal, block)
+  claim 0 <= result <= found
+
+  if found < proposal.requested() { found - found % block } else { found }
 }
 
 // All of a proposal's targets need the same conditions, so serving them in order finds as much time

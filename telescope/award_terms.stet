@@ -60,19 +60,38 @@ spec fn most_possible(
   range_list(0, regions.size).sum(region => most_from(region, targets, needs, regions, free))
 }
 
-// The proposal got all the time that could be found for it within its partner's room, or nothing if
-// that was too little.
+// What's left of the minutes that a proposal found: its whole request, or else whole blocks.
+spec fn after_trimming(found: Int, proposal: Proposal, block: BlockMinutes) -> Int {
+  if found >= asked_for(proposal) { found } else { found / block * block }
+}
+
+// The proposal found all the time that it could within its partner's room. It got what trimming
+// left of that, or nothing if that was too little.
 pub spec fn got_the_most(
   award: Award,
   proposal: Proposal,
   regions: [Region],
   free: [Budget],
   room: Int,
+  block: BlockMinutes,
 ) -> Bool {
   most = min(room, most_possible(proposal.targets, proposal.needs, regions, free))
+  kept = after_trimming(most, proposal, block)
   award.obtainable == most
-    and (award.grants.size == 0) == (most < least_useful(proposal))
-    and (award.grants.size == 0 or granted(award.grants) == most)
+    and (award.grants.size == 0) == (kept < least_useful(proposal))
+    and (award.grants.size == 0 or granted(award.grants) == kept)
+}
+
+// Whoever finds their whole request gets exactly that. Nobody else is given a scrap of a block, and
+// a partial grant never loses a whole one. Like `is_told_why`, this leaves out what a merge
+// refuses.
+pub spec fn is_whole_or_in_blocks(award: Award, proposal: Proposal, block: BlockMinutes) -> Bool {
+  got = granted(award.grants)
+  if award.obtainable == asked_for(proposal) {
+    if least_useful(proposal) <= asked_for(proposal) { got == asked_for(proposal) }
+  } else {
+    got % block == 0 and (award.grants.size == 0 or got <= award.obtainable < got + block)
+  }
 }
 
 // Whoever gets less than they asked for is given a reason, and nobody else is. This leaves out a
@@ -135,18 +154,45 @@ spec fn is_full_or_dry(grant: Grant, target: Target, needs: Conditions, free: [B
   }
 }
 
-// Within the room, the free time couldn't bring a rejected proposal to its minimum, or add a minute
-// to any other.
-pub spec fn has_no_use_for(
-  free: [Budget],
+// The most that a proposal could have, out of its own grants and the free time together.
+spec fn most_with(grants: [Grant], proposal: Proposal, regions: [Region], free: [Budget]) -> Int {
+  range_list(0, regions.size).sum(region => most_with_in(region, grants, proposal, regions, free))
+}
+
+spec fn most_with_in(
+  region: Int,
   grants: [Grant],
   proposal: Proposal,
   regions: [Region],
+  free: [Budget],
+) -> Int {
+  budget = free.get(region) else return 0
+  held = Conditions.all.sum(each => if each.meets(proposal.needs) {
+    booked(grants, region, each)
+  } else {
+    0
+  })
+
+  min(wanted_in(region, proposal.targets, regions), held + budget.usable(proposal.needs))
+}
+
+// Within the room, and after trimming, the free time couldn't bring a rejected proposal to its
+// minimum, or add to any other. To one that wasn't trimmed, it couldn't add even a minute.
+pub spec fn has_no_use_for(
+  free: [Budget],
+  award: Award,
+  proposal: Proposal,
+  regions: [Region],
   room: Int,
+  block: BlockMinutes,
 ) -> Bool {
+  grants = award.grants
   if grants.size == 0 {
-    min(room, most_possible(proposal.targets, proposal.needs, regions, free))
-      < least_useful(proposal)
+    most = min(room, most_possible(proposal.targets, proposal.needs, regions, free))
+    after_trimming(most, proposal, block) < least_useful(proposal)
+  } else if granted(grants) < award.obtainable {
+    most = min(room, most_with(grants, proposal, regions, free))
+    after_trimming(most, proposal, block) <= granted(grants)
   } else {
     granted(grants) == room or ran_dry(grants, proposal, free)
   }
@@ -161,17 +207,43 @@ pub spec fn is_no_more(after: [Budget], before: [Budget]) -> Bool {
 pub proof fn less_is_no_more_use(
   before: [Budget],
   after: [Budget],
-  grants: [Grant],
+  award: Award,
   proposal: Proposal,
   regions: [Region],
   room: Int,
+  block: BlockMinutes,
 ) {
-  require has_no_use_for(before, grants, proposal, regions, room), is_no_more(after, before)
-  claim has_no_use_for(after, grants, proposal, regions, room)
+  require has_no_use_for(before, award, proposal, regions, room, block), is_no_more(after, before)
+  claim has_no_use_for(after, award, proposal, regions, room, block)
 
   prove every region in 0..after.size {
     0 <= after[region].usable(proposal.needs) <= before[region].usable(proposal.needs)
   }
+}
+
+// A proposal's grants and the time that they leave free come to all that was possible for it.
+proof fn booking_keeps_the_most(
+  before: [Budget],
+  after: [Budget],
+  grants: [Grant],
+  proposal: Proposal,
+  regions: [Region],
+) {
+  require after.size == before.size,
+    every region in 0..after.size {
+      every each: Conditions {
+        after[region].at(each) + booked(grants, region, each) == before[region].at(each)
+      }
+    }
+
+  claim most_with(grants, proposal, regions, after)
+    == most_possible(proposal.targets, proposal.needs, regions, before)
+
+  sum_same(
+    range_list(0, regions.size),
+    region => most_with_in(region, grants, proposal, regions, after),
+    region => most_from(region, proposal.targets, proposal.needs, regions, before),
+  )
 }
 
 // A target only changes the most that's possible in its own region.

@@ -126,7 +126,16 @@ spec fn all_got_the_most(decisions: [Decision], semester: Semester, ceilings: [i
         semester.regions,
         free_after(decisions[..turn], semester.regions),
         room_after(decisions[..turn], decision.partner, proposal, ceilings),
+        block_of(semester),
       )
+  }
+}
+
+// Blocks cost nobody a whole request, and leave nobody with a scrap.
+spec fn are_all_whole_or_in_blocks(decisions: [Decision], semester: Semester) -> Bool {
+  every decision in decisions {
+    proposal_of(decision, semester) is some(proposal)
+      and is_whole_or_in_blocks(decision.award, proposal, block_of(semester))
   }
 }
 
@@ -165,10 +174,11 @@ spec fn is_nothing_wasted(
     proposal_of(decision, semester) is some(proposal)
       and has_no_use_for(
         unbooked,
-        decision.award.grants,
+        decision.award,
         proposal,
         semester.regions,
         room_after(decisions[..turn], decision.partner, proposal, ceilings),
+        block_of(semester),
       )
   }
 }
@@ -217,6 +227,9 @@ spec fn are_carried_forward(balances: [Balance], semester: Semester) -> Bool {
 spec fn all_minutes(semester: Semester) -> Int {
   semester.regions.sum(region => region.available.total())
 }
+
+// Time is in whole minutes, so a block of 1 trims nothing.
+spec fn block_of(semester: Semester) -> BlockMinutes { semester.block_minutes else 1 }
 
 spec fn proposal_of(decision: Decision, semester: Semester) -> Proposal? {
   partner = semester.partners.get(decision.partner) else return none
@@ -307,20 +320,22 @@ proof fn still_nothing_wasted(
     proposal_of(decision, semester) is some(proposal)
       and has_no_use_for(
         after,
-        decision.award.grants,
+        decision.award,
         proposal,
         semester.regions,
         room_after(decisions[..turn], decision.partner, proposal, ceilings),
+        block_of(semester),
       )
   } by {
     if proposal_of(decision, semester) is some(proposal) {
       less_is_no_more_use(
         before,
         after,
-        decision.award.grants,
+        decision.award,
         proposal,
         semester.regions,
         room_after(decisions[..turn], decision.partner, proposal, ceilings),
+        block_of(semester),
       )
     }
   }

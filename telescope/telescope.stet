@@ -9,14 +9,15 @@ part merge_terms
 
 import ./award {
   Award, book, booked, got_the_most, granted, has_no_use_for, is_no_more, is_told_why, is_useful,
-  less_is_no_more_use, served_across_regions, served_in_order, took_poorest, total_of,
+  is_whole_or_in_blocks, less_is_no_more_use, served_across_regions, served_in_order, took_poorest,
+  total_of,
 }
 import ./budget { Budget, Minutes, TotalMinutes, max_semester }
 import ./ceilings { all_ceilings, is_ceiling, room_for }
 import ./conditions { Conditions }
 import ./semester {
-  CarriedMinutes, Partner, Problem, Proposal, Region, Semester, asked_for, has_problem, is_valid,
-  least_useful,
+  BlockMinutes, CarriedMinutes, Partner, Problem, Proposal, Region, Semester, asked_for,
+  has_problem, is_valid, least_useful,
 }
 import ./shares { is_fair_split, split }
 import ./shortage { explains }
@@ -77,6 +78,7 @@ pub fn merge(semester: Semester) -> Program fails Problem {
     are_all_explained(result.decisions, semester, ceilings_in(result))
   }
 
+  claim if succeeds { are_all_whole_or_in_blocks(result.decisions, semester) }
   claim if succeeds { are_all_told_why(result.decisions, semester) }
   claim if succeeds {
     is_nothing_wasted(result.unbooked, result.decisions, semester, ceilings_in(result))
@@ -134,6 +136,7 @@ pub fn merge(semester: Semester) -> Program fails Problem {
     invariant are_within_ceilings(decisions, ceilings)
     invariant all_got_the_most(decisions, semester, ceilings)
     invariant are_all_explained(decisions, semester, ceilings)
+    invariant are_all_whole_or_in_blocks(decisions, semester)
     invariant are_all_told_why(decisions, semester)
     invariant is_nothing_wasted(free, decisions, semester, ceilings)
 
