@@ -33,6 +33,19 @@ test "the example's carry forwards go into the next, as README.md shows" with sc
   })
 }
 
+test "blocks trim the next semester's cut, as README.md shows" with scenarios {
+  with_tool(() => {
+    in_blocks = next_example.replace(`"regions"`, `"block_minutes": 30, "regions"`)
+    tables = run_command("", input: in_blocks).stdout
+    expect tables.contains(`
+      Partner  Proposal  Verdict   Requested  Minimum   Found  Accepted
+      Chile    CL-3      accepted      7h00m    7h00m   7h00m     7h00m
+      Canada   CA-4      partial      13h00m    6h00m  11h59m    11h30m
+      `)
+    expect tables.contains("room for 11h59m under its partner's ceiling")
+  })
+}
+
 test "an empty semester has empty sections" with scenarios {
   with_tool(() => {
     expect run_command("", input: `{"regions": [], "partners": []}`) == CommandResult {
