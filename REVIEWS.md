@@ -49,3 +49,56 @@ The other gaps that NOTES.md and README.md warn of still behave as they say:
 - An undemanding proposal can take the last bright/steady hour from one that needs steady air, while
   dark/poor stays unbooked.
 - Two targets of 0.5000002 hours, with their sum as the minimum, get the semester refused.
+
+## 2027-01-07, a second look at the same code (3d2f90c)
+
+**No bug found.** The first case below can leave the telescope idle for good, so it needs an answer
+before ceilings and carries are used together.
+
+### What was tried
+
+- Chains of up to 40 semesters, each taking the last one's carry forwards.
+- 3,000 merges at the far end of the ranges, against a new exact model: shares of up to nine
+  trillion that differ by a millionth, a million hours, blocks of 1,440, and overshoots of 1,000.
+  Every field of the JSON matched.
+- Every field left out, or given 29 other values of all types. Also about 3,000 semesters with
+  their numbers respelled, by exponents and up to 400 trailing zeros, which changed no answer.
+- Those merges, fields and spellings again with the program from `stet release`.
+- Every Unicode character in a name, raw and escaped, which came back unchanged in the JSON and
+  split no row of a table. Also odd file names and options, non-blocking pipes, and edges at 0, -0
+  and 360.
+- Size: 2,000 partners with 100 proposals each take 1.5 seconds. On a five-degree grid, 40,000
+  proposals of 10 targets, with blocks and ceilings, take 4 seconds and under 500 MB.
+
+The library was only tried through the command.
+
+### For the owner to decide
+
+Each of these was run, and follows the rules as they're written. Unless it says otherwise, A and B
+have equal shares, and all the time is dark/steady.
+
+1. **With ceilings and carries, a partner that asks for little can shut the telescope down.** Each
+   semester has 100 hours and an overshoot of 10. A asks for 100 hours with a minimum of 1, and B
+   has no proposals. Carry the carry forwards, as README.md says to. A gets 55h, 24h45m, 11h08m,
+   5h01m, 2h16m and 1h01m. From the seventh semester it gets nothing, all 100 hours stay unbooked,
+   and the carries stop changing. A owes B for time that B never wanted, the debt lowers A's
+   ceiling, and it's only repaid when B books time.
+   - A larger overshoot doesn't help. With 100, A gets everything once, and then nothing.
+   - If B asks for 10 hours each semester, A sinks to 10 hours too, and 80 stay unbooked.
+   - With no ceilings, the sky is used. But if B sits out four semesters and then both ask for
+     everything, A gets nothing for the next four.
+
+   Should a partner earn credit for time that it didn't ask for? Or should debts lapse, or time that
+   ceilings leave over be offered again?
+2. **A partner with a carry can't leave.** If B is owed 60 minutes and is left out, the semester is
+   refused, since the carries add up to -60. A share of 0 is refused too. Someone has to move the
+   carry by hand, and README.md doesn't say so. What should become of it?
+3. **The same request can be booked twice with no warning.** A proposal that lists M31 twice, at one
+   position and for 3 hours each, is booked and charged for 6. If A lists "A-1" and B lists "A-1 ",
+   with a trailing space, both are booked, and the tables show the same name for each. Yet two
+   partners that each call their own first proposal "1" get the semester refused, by a message that
+   names neither partner. Should repeated targets, or names that look alike, be refused?
+4. **A share from a script gets the semester refused, though hours from one don't.** 100 ÷ 3 is
+   written as 33.333333333333336, and 0.07 × 100 as 7.000000000000001. Each is refused, with its
+   place, for having over six decimal places. Only NOTES.md gives that limit. Should shares be
+   rounded?
