@@ -113,3 +113,14 @@ test "the largest carries and overshoot are merged" {
   partners = [partner("A", [], carried: "60000000"), partner("B", [], carried: "-60000000")]
   expect merged(sky("10", partners, overshoot: "1000")).ceilings() == [660_003_300, 0]
 }
+
+test "a partner whose debt grows each semester still gets its entitlement" {
+  var owed = 0
+  for (ceiling, forward) in [(3_300, 1_650), (3_000, 3_150), (3_000, 4_650)] {
+    keen = partner("A", [ask("A-1", "100", minimum: "1")], carried: "{-owed}")
+    program = merged(sky("100", [keen, partner("B", [], carried: "{owed}")], overshoot: "10"))
+    expect program.decisions[0].accepted_minutes == ceiling and program.ceilings()[0] == ceiling
+    expect program.forwards() == [-forward, forward]
+    owed = program.forwards()[1]
+  }
+}
