@@ -110,6 +110,13 @@ spec fn are_ceilings_right(balances: [Balance], semester: Semester) -> Bool {
   }
 }
 
+// Whatever a partner owes, its ceiling never keeps it from its own share of the semester.
+spec fn are_entitlements_allowed(balances: [Balance]) -> Bool {
+  every balance in balances {
+    if balance.ceiling is some(most) { most >= balance.entitled }
+  }
+}
+
 spec fn are_within_ceilings(decisions: [Decision], ceilings: [i128?]) -> Bool {
   every partner, ceiling in ceilings {
     if ceiling is some(most) { charged_to(decisions, partner) <= most }

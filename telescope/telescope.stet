@@ -69,6 +69,7 @@ pub fn merge(semester: Semester) -> Program fails Problem {
   claim if succeeds { all_served_in_order(result.decisions, semester) }
   claim if succeeds { all_served_across_regions(result.decisions, semester) }
   claim if succeeds { are_ceilings_right(result.balances, semester) }
+  claim if succeeds { are_entitlements_allowed(result.balances) }
   claim if succeeds { are_within_ceilings(result.decisions, ceilings_in(result)) }
   claim if succeeds {
     all_got_the_most(result.decisions, semester, ceilings_in(result))
