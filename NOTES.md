@@ -25,7 +25,7 @@
    they're given. A region's whole minutes and a proposal's useful minimum are counted that way.
 9. Rounding never adds more than a millisecond to a figure of available time, or takes more than a
    millisecond from a target or a minimum.
-10. No partner gets a minute more than its ceiling.
+10. No ceiling is below its partner's entitlement, and no partner gets a minute more than its ceiling.
 11. The carry forwards add up to exactly 0: every minute that one partner is owed, others owe.
 12. A proposal that finds its whole request gets exactly that, whatever the block.
 13. No partner is charged for a minute that was trimmed.
@@ -39,8 +39,9 @@
   divided as entitlements are, odd minutes included, so unbooked time earns nobody credit.
 - A carry forward beyond 60,000,000 minutes, either way, is reported exactly, and the next semester
   refuses it.
-- A ceiling is (entitled + carried) × (100 + percent) ÷ 100, rounded down, and never below 0. The
-  percent is the partner's own overshoot, or else the semester's. With neither, there's no ceiling.
+- A ceiling is (entitled + carried) × (100 + percent) ÷ 100, rounded down, or the entitlement if
+  that's more. The percent is the partner's own overshoot, or else the semester's. With neither,
+  there's no ceiling.
 - A proposal finds the lesser of its partner's room and what the sky has for it. If that's less
   than its whole request, its total, and not each target's, is rounded down to whole blocks. Its
   targets are served in their listed order, across regions, until that total is used up.

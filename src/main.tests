@@ -23,11 +23,11 @@ test "the example's carry forwards go into the next, as README.md shows" with sc
       == input.read_semester(next_example).partners.map(partner => Int(partner.carried_minutes))
     expect run_command("", input: next_example).stdout.contains(`
       Proposal  Region  Wanted  Left at its turn
-      CA-4      -       13h00m  room for 11h59m under its partner's ceiling
+      CA-4      -       13h00m  room for 12h00m under its partner's ceiling
 
       Balances
       Partner  Entitled  Carried  Ceiling  Accepted  Balance  Carry forward
-      Canada     12h00m   -1h06m   11h59m    11h59m   -1h05m         -1h42m
+      Canada     12h00m   -1h06m   12h00m    12h00m   -1h06m         -1h42m
       Chile       8h00m    1h06m   10h00m     7h00m    2h06m          1h42m
       `)
   })
@@ -35,14 +35,21 @@ test "the example's carry forwards go into the next, as README.md shows" with sc
 
 test "blocks trim the next semester's cut, as README.md shows" with scenarios {
   with_tool(() => {
-    in_blocks = next_example.replace(`"regions"`, `"block_minutes": 30, "regions"`)
+    in_blocks = next_example.replace(`"regions"`, `"block_minutes": 50, "regions"`)
     tables = run_command("", input: in_blocks).stdout
     expect tables.contains(`
       Partner  Proposal  Verdict   Requested  Minimum   Found  Accepted
       Chile    CL-3      accepted      7h00m    7h00m   7h00m     7h00m
-      Canada   CA-4      partial      13h00m    6h00m  11h59m    11h30m
+      Canada   CA-4      partial      13h00m    6h00m  12h00m    11h40m
       `)
-    expect tables.contains("room for 11h59m under its partner's ceiling")
+    expect tables.contains("room for 12h00m under its partner's ceiling")
+  })
+}
+
+test "blocks of 30 take nothing from that cut" with scenarios {
+  with_tool(() => {
+    in_blocks = next_example.replace(`"regions"`, `"block_minutes": 30, "regions"`)
+    expect run_command("", input: in_blocks) == run_command("", input: next_example)
   })
 }
 

@@ -60,18 +60,18 @@ const held_to_ceiling = `
   wide      -        0h30m  M87 is outside every region
   wide      east     2h30m  0h00m dark/average, 2h00m dark/steady
   wide      west     1h00m  0h00m dark/average, 0h00m dark/steady
-  wide      -        4h00m  room for 1h28m under its partner's ceiling
+  wide      -        4h00m  room for 1h32m under its partner's ceiling
 
   Balances
   Partner  Entitled  Carried  Ceiling  Accepted  Balance  Carry forward
-  A           1h30m   -0h10m    1h28m     1h28m   -0h08m         -0h54m
-  B           1h30m    0h10m        -     0h00m    1h40m          0h54m
+  A           1h30m   -0h10m    1h32m     1h32m   -0h12m         -0h56m
+  B           1h30m    0h10m        -     0h00m    1h40m          0h56m
   `
 
 test "the tables show what was carried, and tell a ceiling from a region" {
   read = input.read_semester(
     source
-      .replace(`"A",`, `"A", "carried_minutes": -10, "overshoot_percent": 10,`)
+      .replace(`"A",`, `"A", "carried_minutes": -10, "overshoot_percent": 15,`)
       .replace(`"B",`, `"B", "carried_minutes": 10,`)
   )
   expect write(read, telescope.merge(read)).contains(held_to_ceiling)

@@ -81,16 +81,32 @@ test "targets are served in order across regions, poorest first, until the room 
     == ["E1 60 bright/poor", "E1 60 dark/steady", "W1 60 bright/poor", "E2 30 dark/steady"]
 }
 
-test "a debt that's larger than the entitlement gives a ceiling of 0" {
-  owing = partner("A", [ask("A-1", "1", minimum: "0")], carried: "-400")
-  owed = partner("B", [ask("B-1", "9")], carried: "400")
-  program = merged(sky("10", [owing, owed], overshoot: "10"))
+fn owing_and_owed(debt: Int) -> Text {
+  owing = partner("A", [ask("A-1", "1", minimum: "0")], carried: "{-debt}")
+  owed = partner("B", [ask("B-1", "9")], carried: "{debt}")
+  sky("10", [owing, owed], overshoot: "10")
+}
+
+test "a large debt costs a partner its overshoot and its turn, but not its entitlement" {
+  program = merged(owing_and_owed(400))
+  expect program.turns() == ["B-1 accepted, found 540, got 540", "A-1 accepted, found 60, got 60"]
+  expect program.ceilings() == [300, 770] and program.idle() == 0
+  expect program.remaining() == [-160, 160] and program.forwards() == [-160, 160]
+}
+
+test "a small debt only costs it some of its overshoot" {
+  expect merged(owing_and_owed(20)).ceilings() == [308, 352]
+}
+
+test "a debt is repaid when the partner that's owed asks for the time" {
+  owing = partner("A", [ask("A-1", "100", minimum: "1")], carried: "-3000")
+  owed = partner("B", [ask("B-1", "100", minimum: "1")], carried: "3000")
+  program = merged(sky("100", [owing, owed], overshoot: "10"))
   expect program.turns() == [
-    "B-1 accepted, found 540, got 540",
-    "A-1 rejected, found 0, got 0 (ceiling: 60 wanted, room 0)",
+    "B-1 accepted, found 6000, got 6000",
+    "A-1 rejected, found 0, got 0 (sky: 6000 wanted, 0 left) (ceiling: 6000 wanted, room 3000)",
   ]
-  expect program.ceilings() == [0, 770] and program.idle() == 60
-  expect program.remaining() == [-100, 160] and program.forwards() == [-130, 130]
+  expect program.ceilings() == [3_000, 6_600] and program.forwards() == [0, 0]
 }
 
 test "a partner may have its own overshoot, and a proposal may be short of both sky and room" {
@@ -111,7 +127,7 @@ test "a partner may have its own overshoot, and a proposal may be short of both 
 
 test "the largest carries and overshoot are merged" {
   partners = [partner("A", [], carried: "60000000"), partner("B", [], carried: "-60000000")]
-  expect merged(sky("10", partners, overshoot: "1000")).ceilings() == [660_003_300, 0]
+  expect merged(sky("10", partners, overshoot: "1000")).ceilings() == [660_003_300, 300]
 }
 
 test "a partner whose debt grows each semester still gets its entitlement" {

@@ -4,6 +4,7 @@ import ./semester { Partner, Semester }
 // `entitled` and the result have an item for each partner.
 pub fn all_ceilings(semester: Semester, entitled: [Int]) -> List<i128?> {
   require entitled.size == semester.partners.size
+  proved require every part in entitled { part >= 0 }
   claim result.size == entitled.size and every i, ceiling in result {
     is_ceiling(ceiling, semester.partners[i], entitled[i], semester)
   }
@@ -19,10 +20,14 @@ pub fn all_ceilings(semester: Semester, entitled: [Int]) -> List<i128?> {
 // Returns none if the partner has no ceiling. Eleven times the largest semester won't fit in an
 // Int.
 fn ceiling_of(partner: Partner, entitled: Int, semester: Semester) -> i128? {
+  require entitled >= 0
   claim is_ceiling(result, partner, entitled, semester)
 
   percent = try (partner.overshoot_percent else semester.overshoot_percent)
-  max((i128(entitled) + partner.carried_minutes) * (100 + percent) / 100, 0)
+
+  // A debt is only repaid when others book time. If it could cut into the entitlement, a partner
+  // that asks for little would leave the telescope idle.
+  max((i128(entitled) + partner.carried_minutes) * (100 + percent) / 100, i128(entitled))
 }
 
 // Returns how much of a request fits under the ceiling, for a partner that has `given` already.
@@ -32,7 +37,7 @@ pub fn room_for(requested: Int, given: Int, ceiling: i128?) -> Int {
   if ceiling is some(most) { Int(min(most - given, i128(requested))) } else { requested }
 }
 
-// The ceiling is the last whole minute within the overshoot, or 0 if even that is beyond it.
+// The ceiling is the last whole minute within the overshoot, or the entitlement if that's more.
 pub spec fn is_ceiling(
   ceiling: i128?,
   partner: Partner,
@@ -47,5 +52,9 @@ pub spec fn is_ceiling(
 
   hundredths = (entitled + partner.carried_minutes) * (100 + percent)
   ceiling is some(most)
-    and if hundredths < 0 { most == 0 } else { most * 100 <= hundredths < (most + 1) * 100 }
+    and if hundredths < entitled * 100 {
+      most == entitled
+    } else {
+      most * 100 <= hundredths < (most + 1) * 100
+    }
 }

@@ -28,10 +28,11 @@ test "a partner's own overshoot replaces the semester's, and with neither there'
   expect ceiling(300, none) is none
 }
 
-test "a ceiling counts what was carried, rounds down, and is never below 0" {
+test "a ceiling counts what was carried, rounds down, and is never below the entitlement" {
   expect ceiling(300, 10, carried: 400) == 770
   expect ceiling(29, 10) == 31
-  expect ceiling(300, 10, carried: each(-300, -301, -400)) == 0
+  expect ceiling(300, 10, carried: -26) == 301
+  expect ceiling(300, 10, carried: each(-27, -28, -300, -301, -400)) == 300
 }
 
 test "the largest ceiling is exact" {

@@ -131,13 +131,13 @@ fn model_entitlements(minutes: Int, members: [Member]) -> List<Int> {
   entitled
 }
 
-// Counts up for as long as one more minute is within the overshoot.
+// Counts up from the entitlement, for as long as one more minute is within the overshoot.
 fn model_ceilings(minutes: Int, members: [Member], overshoot: Percent?) -> List<Int?> {
   entitled = model_entitlements(minutes, members)
   List.filled_by(members.size, index => {
     percent = try (members[index].overshoot else overshoot)
     due = entitled[index] + carried_by(index, members)
-    var most = 0
+    var most = entitled[index]
     while (most + 1 - due) * 100 <= due * percent { most += 1 }
     most
   })

@@ -157,7 +157,8 @@ def check(semester):
     for name, partner in partners.items():
         percent = partner.get("overshoot_percent", semester.get("overshoot_percent"))
         if percent is not None:
-            ceilings[name] = max((entitled[name] + carried[name]) * (100 + percent) // 100, 0)
+            with_overshoot = (entitled[name] + carried[name]) * (100 + percent) // 100
+            ceilings[name] = max(with_overshoot, entitled[name])
 
     for decision in program["decisions"]:
         name = min((name for name in partners if waiting[name]), key=lambda name: (
