@@ -112,3 +112,16 @@ test "a proposal that's trimmed under its minimum is rejected, and its partner g
     "B-1 rejected, found 0, got 0 (sky: 12 wanted, 0 left)",
   ]
 }
+
+fn twelve_hours(hours_free: Str, minimum: Str) -> Text {
+  sky(hours_free, [partner("A", [ask("A-1", "12", minimum)]), partner("B", [])], block: "30")
+}
+
+test "a proposal that finds its minimum, and is trimmed under it, is told of the block" {
+  program = merged(twelve_hours("11.99", minimum: "11.75"))
+  expect program.turns() == [
+    "A-1 rejected, found 719, got 0 (sky: 720 wanted, 719 left)"
+      + " (block of 30: 720 wanted, trimmed to 690)",
+  ]
+  expect program.idle() == 719
+}

@@ -9,7 +9,16 @@ pub data Merged is Json { decisions: List<Turn>, balances: List<Account>, unbook
 pub data Place { time: List<Amount> }
 pub data Amount { moon: Text, seeing: Text, minutes: Int }
 pub data Booking { target: Text, time: List<Amount> }
-pub data Lack { region: Text?, wanted_minutes: Int, room_minutes: Int?, left: List<Amount> }
+
+pub data Lack {
+  region: Text?,
+  target: Text?,
+  wanted_minutes: Int,
+  room_minutes: Int?,
+  block_minutes: Int?,
+  trimmed_to_minutes: Int?,
+  left: List<Amount>,
+}
 
 pub data Account {
   entitled_minutes: Int,
@@ -36,7 +45,11 @@ fn total(time: [Amount]) -> Int { time.sum(amount => amount.minutes) }
 
 fn Lack.text(self) -> Text {
   if @room_minutes is some(room) { return "ceiling: {@wanted_minutes} wanted, room {room}" }
-  "{@region else "-"}: {@wanted_minutes} wanted, {total(@left)} left"
+  if @block_minutes is some(block) and @trimmed_to_minutes is some(trimmed_to) {
+    return "block of {block}: {@wanted_minutes} wanted, trimmed to {trimmed_to}"
+  }
+
+  "{@region else @target else "-"}: {@wanted_minutes} wanted, {total(@left)} left"
 }
 
 pub fn Turn.booked(self) -> List<Text> {
