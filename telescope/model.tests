@@ -3,7 +3,8 @@
 import ./budget { Minutes }
 import ./conditions { Conditions }
 import ./samples { Place, partner, proposal, region }
-import ./semester { Semester }
+import ./semester { Proposal, Semester }
+import ./shortage { Shortage }
 import ./telescope { merge }
 
 // Small amounts make ties, exact fits and near misses common.
@@ -210,6 +211,20 @@ fn turn_of(decision: telescope.Decision, merged: Semester) -> Turn {
   }
 }
 
+// What a proposal's authors would expect it to get, going only by the shortages that it's told of.
+fn expected_from(shortages: [Shortage], asked: Proposal) -> Int {
+  var most = asked.requested()
+  for shortage in shortages {
+    match shortage {
+      :outside_regions(target) => most -= asked.targets[target].minutes
+      :exhausted(gone) => most -= gone.wanted - gone.left.sum(each => each.minutes)
+      :ceiling(_, room) => most = min(most, room)
+    }
+  }
+
+  if most >= (asked.minimum else asked.requested()) { most } else { 0 }
+}
+
 fn compare(heaps: [(Minute, Count)], members: [Member], overshoot: Percent?, block: Block? = none) {
   supply = heaps.flat_map(((minute, count)) => List.filled(count * count, minute))
   merged = Semester { ..semester_of(supply, members, overshoot), block_minutes: block }
@@ -224,10 +239,12 @@ fn compare(heaps: [(Minute, Count)], members: [Member], overshoot: Percent?, blo
   expect program.balances.map(balance => balance.carry_forward)
     == model_carry_forwards(turns, members)
 
-  // Whoever gets less than they asked for is told why, and nobody else is.
+  // Whoever gets less than they asked for is told why, and nobody else is. The reasons account for
+  // every minute that they went without.
   for decision in decisions {
-    is_full = decision.award.verdict(decision.proposal(merged)) == :accepted
-    expect decision.award.shortages.is_empty() == is_full
+    asked = decision.proposal(merged)
+    expect decision.award.shortages.is_empty() == (decision.award.verdict(asked) == :accepted)
+    expect decision.award.minutes() == expected_from(decision.award.shortages, asked)
   }
 }
 
