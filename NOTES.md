@@ -2,10 +2,7 @@
 
 ## Open questions about the spec
 
-1. What should a proposal get if trimming to whole blocks takes it under its minimum? With blocks of
-   30, one that asks for 120 minutes with a minimum of 100, and finds 102, would be trimmed to 90,
-   which rule 2 forbids. It's rejected, and all 102 stay free. Giving it 100 or 102 instead would
-   charge its partner for a scrap of a block.
+None.
 
 ## Rules that must always hold
 
@@ -17,7 +14,8 @@
 5. A target only gets time in its own region and in conditions that its proposal accepts, and it
    uses up the poorest of those first.
 6. A proposal is only cut or rejected because the sky that it could use, or its partner's room, ran
-   out. It's told which, and for the sky, which conditions those were.
+   out, and trimming to blocks may then cut it further. It's told each cause, whether sky, ceiling
+   or block, and for the sky, which conditions those were.
 7. The balances add up: each partner is charged what its proposals got, and the shares come to the
    whole semester, each to within a minute of its exact part. A balance is entitled + carried −
    accepted.
@@ -46,10 +44,10 @@
   than its whole request, its total, and not each target's, is rounded down to whole blocks. Its
   targets are served in their listed order, across regions, until that total is used up.
 - A proposal is rejected if trimming leaves it nothing, or less than its minimum. So a rejected
-  proposal may have found its minimum, or more.
+  proposal may have found its minimum, or more. All that it found stays free.
 - Trimmed minutes stay free for later proposals, and don't count against the partner's room or its
   turn. If nobody takes them, they stay unbooked.
-- What a proposal found, and its shortages, are worked out before the trimming.
+- What a proposal found, and its shortages of sky and room, are worked out before the trimming.
 - A partner at its ceiling still has every proposal considered, and a smaller one may fit after a
   larger one is rejected. Time that ceilings leave over stays unbooked.
 - Conditions are used in this order: bright/poor, bright/average, gray/poor, bright/steady,
@@ -71,8 +69,9 @@
   proposal's turn began. That may be more than 0, if it wasn't enough.
 - A proposal's shortages begin with its targets that are outside every region. Then come the regions
   that were short, in the order that its targets first asked them for time. Neither depends on the
-  room. Last comes the ceiling, exactly when the room at its turn was less than its whole request,
-  even if the sky had less still.
+  room. Next comes the ceiling, exactly when the room at its turn was less than its whole request,
+  even if the sky had less still. Last comes the block, exactly when it found at least its minimum
+  and got less than it found.
 - A partner is entitled to its share of all the available minutes, whatever their conditions. Odd
   minutes go to the largest remainders, and between equal ones to the partner that's listed first,
   even if its share is smaller. Turns go by the exact shares.

@@ -8,7 +8,8 @@ fn cut_and_brief() -> List<Text> {
 test "a cut is trimmed to whole blocks, and a later proposal can have the rest" {
   program = merged(sky("1.7", cut_and_brief(), block: each("30", "30.0", "3e1")))
   expect program.turns() == [
-    "A-1 partial, found 102, got 90 (sky: 120 wanted, 102 left)",
+    "A-1 partial, found 102, got 90 (sky: 120 wanted, 102 left)"
+      + " (block of 30: 120 wanted, trimmed to 90)",
     "B-1 accepted, found 12, got 12",
   ]
   expect program.idle() == 0
@@ -26,7 +27,8 @@ test "a ceiling's cut is trimmed too, and the trimmed minutes stay in the partne
   asks = [ask("A-1", "8", minimum: "2"), ask("A-2", "0.25")]
   program = merged(sky("10", [partner("A", asks), partner("B", [])], overshoot: "15", block: "30"))
   expect program.turns() == [
-    "A-1 partial, found 345, got 330 (ceiling: 480 wanted, room 345)",
+    "A-1 partial, found 345, got 330 (ceiling: 480 wanted, room 345)"
+      + " (block of 30: 480 wanted, trimmed to 330)",
     "A-2 accepted, found 15, got 15",
   ]
   expect program.ceilings() == [345, 345] and program.idle() == 255
@@ -73,8 +75,10 @@ test "targets are served in order, poorest first, until the trimmed total is use
       [partner("A", [wide]), partner("B", [])],
     )
   )
-  expect program.turns()
-    == ["A-1 partial, found 117, got 90 (east: 120 wanted, 105 left) (west: 60 wanted, 12 left)"]
+  expect program.turns() == [
+    "A-1 partial, found 117, got 90 (east: 120 wanted, 105 left) (west: 60 wanted, 12 left)"
+      + " (block of 30: 180 wanted, trimmed to 90)",
+  ]
   expect program.decisions[0].booked() == ["E1 60 bright/poor", "E1 30 dark/steady"]
   expect program.unbooked.map(region => region.time) == [
     [Amount { moon: "dark", seeing: "steady", minutes: 15 }],
@@ -88,7 +92,8 @@ test "trimmed minutes don't count against a partner's turn" {
     partner("B", [ask("B-1", "1.6", ra: "270"), ask("B-2", "1", ra: "270")]),
   ]))
   expect program.turns() == [
-    "A-1 partial, found 102, got 90 (east: 120 wanted, 102 left)",
+    "A-1 partial, found 102, got 90 (east: 120 wanted, 102 left)"
+      + " (block of 30: 120 wanted, trimmed to 90)",
     "B-1 accepted, found 96, got 96",
     "A-2 accepted, found 60, got 60",
     "B-2 rejected, found 0, got 0 (west: 60 wanted, 0 left)",
@@ -97,8 +102,10 @@ test "trimmed minutes don't count against a partner's turn" {
 
 test "a block may be a whole day" {
   partners = [partner("A", [ask("A-1", "60", minimum: "10")]), partner("B", [])]
-  expect merged(sky("50", partners, block: "1440")).turns()
-    == ["A-1 partial, found 3000, got 2880 (sky: 3600 wanted, 3000 left)"]
+  expect merged(sky("50", partners, block: "1440")).turns() == [
+    "A-1 partial, found 3000, got 2880 (sky: 3600 wanted, 3000 left)"
+      + " (block of 1440: 3600 wanted, trimmed to 2880)",
+  ]
 }
 
 test "a proposal that's trimmed under its minimum is rejected, and its partner goes again" {
@@ -107,7 +114,8 @@ test "a proposal that's trimmed under its minimum is rejected, and its partner g
     partner("B", [ask("B-1", "0.2")]),
   ]
   expect merged(sky("1.7", partners, block: "30")).turns() == [
-    "A-1 rejected, found 102, got 0 (sky: 120 wanted, 102 left)",
+    "A-1 rejected, found 102, got 0 (sky: 120 wanted, 102 left)"
+      + " (block of 30: 120 wanted, trimmed to 90)",
     "A-2 accepted, found 102, got 102",
     "B-1 rejected, found 0, got 0 (sky: 12 wanted, 0 left)",
   ]
@@ -124,4 +132,33 @@ test "a proposal that finds its minimum, and is trimmed under it, is told of the
       + " (block of 30: 720 wanted, trimmed to 690)",
   ]
   expect program.idle() == 719
+}
+
+test "one that didn't find its minimum, or found whole blocks, is only told of the sky" {
+  expect merged(twelve_hours("11.99", minimum: "")).turns()
+    == ["A-1 rejected, found 719, got 0 (sky: 720 wanted, 719 left)"]
+  expect merged(twelve_hours("11.5", minimum: "6")).turns()
+    == ["A-1 partial, found 690, got 690 (sky: 720 wanted, 690 left)"]
+}
+
+const half_outside = `
+  {
+    "block_minutes": 30,
+    "regions": [{"name": "north", "dec_from": 0, "hours": {"dark": {"steady": 100}}}],
+    "partners": [
+      {"name": "A", "share": 1, "proposals": [
+        {"name": "A-1", "moon": "dark", "seeing": "steady", "minimum_hours": 0, "targets": [
+          {"name": "T1", "ra": 0, "dec": 45, "hours": 0.4166667},
+          {"name": "T2", "ra": 0, "dec": -45, "hours": 0.0166667}
+        ]}
+      ]},
+      {"name": "B", "share": 1, "proposals": []}
+    ]
+  }
+  `
+
+test "one that a stray target gets trimmed to nothing is told of both" {
+  expect merged(half_outside).turns() == [
+    "A-1 rejected, found 25, got 0 (T2: 1 wanted, 0 left) (block of 30: 26 wanted, trimmed to 0)",
+  ]
 }

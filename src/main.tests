@@ -42,7 +42,11 @@ test "blocks trim the next semester's cut, as README.md shows" with scenarios {
       Chile    CL-3      accepted      7h00m    7h00m   7h00m     7h00m
       Canada   CA-4      partial      13h00m    6h00m  12h00m    11h40m
       `)
-    expect tables.contains("room for 12h00m under its partner's ceiling")
+    expect tables.contains(`
+      Proposal  Region  Wanted  Left at its turn
+      CA-4      -       13h00m  room for 12h00m under its partner's ceiling
+      CA-4      -       13h00m  trimmed to 11h40m by blocks of 0h50m
+      `)
   })
 }
 

@@ -30,12 +30,14 @@ data DecisionEntry {
 
 data BookingEntry { target: Text, region: Text?, time: List<Amount> }
 
-// This has a region, a target that's outside every region, or the room under a ceiling.
+// This has a region, a target that's outside every region, the room under a ceiling, or a block.
 data ShortageEntry {
   region: Text? = none,
   target: Text? = none,
   wanted_minutes: Int,
   room_minutes: Int? = none,
+  block_minutes: Int? = none,
+  trimmed_to_minutes: Int? = none,
   left: List<Amount>,
 }
 
@@ -111,6 +113,12 @@ fn shortage_entry(semester: Semester, proposal: Proposal, shortage: Shortage) ->
       left: exhausted.left.map(each => amount(each.conditions, each.minutes)),
     }
     :ceiling(wanted, room) => ShortageEntry { wanted_minutes: wanted, room_minutes: room, left: [] }
+    :block(wanted, block, trimmed_to) => ShortageEntry {
+      wanted_minutes: wanted,
+      block_minutes: block,
+      trimmed_to_minutes: trimmed_to,
+      left: [],
+    }
   }
 }
 

@@ -68,3 +68,11 @@ test "a ceiling is written in the balance, and its shortage has no region or tar
     .replace(late + "]}],", late + `,{"wanted_minutes":60,"room_minutes":45,"left":[]}]}],`)
   expect write(read, telescope.merge(read)) == with_ceiling + "\n"
 }
+
+test "a block's shortage has no region, target or room" {
+  read = input.read_semester(source.replace(`"regions"`, `"block_minutes": 50, "regions"`))
+  expect write(read, telescope.merge(read)).contains(
+    `"shortages":[{"target":"LMC","wanted_minutes":120,"left":[]},`
+      + `{"wanted_minutes":225,"block_minutes":50,"trimmed_to_minutes":100,"left":[]}]`
+  )
+}

@@ -77,6 +77,12 @@ fn shortage_row(semester: Semester, proposal: Proposal, shortage: Shortage) -> L
       clock(wanted),
       "room for {clock(room)} under its partner's ceiling",
     ]
+    :block(wanted, block, trimmed_to) => [
+      proposal.name,
+      "-",
+      clock(wanted),
+      "trimmed to {clock(trimmed_to)} by blocks of {clock(block)}",
+    ]
   }
 }
 

@@ -17,7 +17,7 @@ pub data Grant { region: Size?, time: Budget }
 pub data Award {
   grants: List<Grant>,        // One for each target, in order, or none at all if it was rejected.
   obtainable: Int,            // The minutes found for it, before trimming and even if too few.
-  shortages: List<Shortage>,  // Why that's less than it asked for, if it is.
+  shortages: List<Shortage>,  // Why it got less than it asked for, if it did.
 } where grants.size <= max_items
 
 pub type Verdict = accepted | partial | rejected
@@ -65,12 +65,12 @@ internal fn book(
   claim served_across_regions(result.grants, proposal, free)
   claim got_the_most(result, proposal, regions, old free, room, block)
   claim is_whole_or_in_blocks(result, proposal, block)
-  claim explains(result.shortages, proposal, regions, old free, room)
+  claim is_told_each_cause(result, proposal, regions, old free, room, block)
   claim is_told_why(result, proposal)
   claim has_no_use_for(free, result, proposal, regions, room, block)
   claim is_no_more(free, old free)
 
-  shortages = find_shortages(regions, free, proposal, room)
+  var shortages = find_shortages(regions, free, proposal, room)
   proof short_unless_all_fits(
     if room < asked_for(proposal) { shortages[..shortages.size - 1] } else { shortages },
     proposal,
@@ -82,7 +82,12 @@ internal fn book(
   obtainable = grants.sum(grant => grant.time.total())
   prove obtainable == min(room, most_possible(proposal.targets, proposal.needs, regions, free))
   kept = trim(obtainable, proposal, block)
-  if kept < proposal.useful_minimum() { return Award { grants: [], obtainable, shortages } }
+  minimum = proposal.useful_minimum()
+  if kept < obtainable and obtainable >= minimum {
+    shortages.push(:block(proposal.requested(), block, kept))
+  }
+
+  if kept < minimum { return Award { grants: [], obtainable, shortages } }
 
   // Drawing again, with less room, leaves the trimmed minutes free.
   if kept < obtainable {

@@ -85,10 +85,17 @@ test "a cut that's trimmed to its minimum is kept" {
 
 test "a cut that's trimmed under its minimum, or to nothing, is rejected and books nothing" {
   var free = all_free()
-  (minimum, block) = each((31, 30), (45, 30), (0, 46))
+  (minimum, block, trimmed_to) = each((31, 30, 30), (45, 30, 30), (0, 46, 0))
   deep = proposal("deep", :bright_poor, [(:west, 60)], minimum)
   award = book(regions(), edit free, deep, 60, block)
   expect award.verdict(deep) == :rejected and award.obtainable == 45
-  expect award.shortages is [:exhausted(_)]
+  expect award.shortages is [:exhausted(_), _]
+  expect award.shortages[1] == :block(60, block, trimmed_to)
   expect free == all_free()
+}
+
+test "the block isn't blamed if the proposal didn't find its minimum anyway" {
+  var free = all_free()
+  deep = proposal("deep", :bright_poor, [(:west, 60)], minimum: 46)
+  expect book(regions(), edit free, deep, 60, block: 30).shortages is [:exhausted(_)]
 }

@@ -103,6 +103,28 @@ pub spec fn is_told_why(award: Award, proposal: Proposal) -> Bool {
   }
 }
 
+// The sky's and the ceiling's shortages come first. The block follows them exactly when the
+// proposal found at least its minimum, and got less than it found.
+pub spec fn is_told_each_cause(
+  award: Award,
+  proposal: Proposal,
+  regions: [Region],
+  free: [Budget],
+  room: Int,
+  block: BlockMinutes,
+) -> Bool {
+  Award { grants, obtainable, shortages } = award
+  if obtainable < least_useful(proposal) or granted(grants) >= obtainable {
+    return explains(shortages, proposal, regions, free, room)
+  }
+
+  shortages.last() is some(:block(wanted, reported_block, trimmed_to))
+    and wanted == asked_for(proposal)
+    and reported_block == block
+    and trimmed_to == obtainable / block * block
+    and explains(shortages[..shortages.size - 1], proposal, regions, free, room)
+}
+
 // Wherever a grant has time, none is left free in poorer conditions that would have done.
 pub spec fn took_poorest(grants: [Grant], needs: Conditions, free: [Budget]) -> Bool {
   every grant in grants {

@@ -146,16 +146,17 @@ spec fn are_all_whole_or_in_blocks(decisions: [Decision], semester: Semester) ->
   }
 }
 
-// A proposal's shortages are those that the earlier turns left it with.
+// A proposal's shortages are those that the earlier turns left it with, and any trimming.
 spec fn are_all_explained(decisions: [Decision], semester: Semester, ceilings: [i128?]) -> Bool {
   every turn, decision in decisions {
     proposal_of(decision, semester) is some(proposal)
-      and explains(
-        decision.award.shortages,
+      and is_told_each_cause(
+        decision.award,
         proposal,
         semester.regions,
         free_after(decisions[..turn], semester.regions),
         room_after(decisions[..turn], decision.partner, proposal, ceilings),
+        block_of(semester),
       )
   }
 }

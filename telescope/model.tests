@@ -82,10 +82,16 @@ fn model(supply: [Minute], members: [Member], ceilings: [Int?], block: Block?) -
       left.push(taken[minutes.size])
     }
 
-    if minutes.size >= (ask.stated_minimum() else ask.total()) {
+    trimmed_to = minutes.size
+    minimum = ask.stated_minimum() else ask.total()
+    if minutes.size >= minimum {
       heap = left.sorted_by(minute => minute.sky.value())
     } else {
       minutes.clear()
+    }
+
+    if block is some(size) and obtainable >= minimum and minutes.size < obtainable {
+      short.push("block {ask.total()} {size} {trimmed_to}")
     }
 
     turns.push(Turn { partner: next, rank, obtainable, minutes, short })
@@ -200,6 +206,7 @@ fn turn_of(decision: telescope.Decision, merged: Semester) -> Turn {
       "{merged.regions[gone.region].name} {gone.wanted} {gone.left.size} {left.join(",")}"
     }
     :ceiling(wanted, room) => "ceiling {wanted} {room}"
+    :block(wanted, block, trimmed_to) => "block {wanted} {block} {trimmed_to}"
   })
 
   Turn {
@@ -219,6 +226,7 @@ fn expected_from(shortages: [Shortage], asked: Proposal) -> Int {
       :outside_regions(target) => most -= asked.targets[target].minutes
       :exhausted(gone) => most -= gone.wanted - gone.left.sum(each => each.minutes)
       :ceiling(_, room) => most = min(most, room)
+      :block(_, _, trimmed_to) => most = min(most, trimmed_to)
     }
   }
 

@@ -12,6 +12,7 @@ pub type Shortage =
   | outside_regions(target: Size)  // The target with this index is in none of the regions.
   | exhausted(Exhausted)
   | ceiling(wanted: Int, room: Int)  // Its partner had less room than its whole request.
+  | block(wanted: Int, block: Int, trimmed_to: Int)  // It found enough, but not in whole blocks.
 
 // A region in which the proposal's targets wanted more minutes than they could find.
 pub data Exhausted {

@@ -41,6 +41,7 @@ test "stray targets come first, and then regions in the order that time was aske
     :outside_regions(target) => "target {target}"
     :exhausted(exhausted) => "region {exhausted.region}"
     :ceiling(_, _) => "ceiling"
+    :block(_, _, _) => "block"
   })
 
   expect listed == ["target 2", "target 4", "region 1", "region 0"]

@@ -49,7 +49,7 @@ spec fn is_real(shortage: Shortage, proposal: Proposal, regions: [Region], free:
     :exhausted(exhausted) => is_short(exhausted.region, proposal, regions, free)
       and exhausted.wanted == wanted_in(exhausted.region, proposal.targets, regions)
       and is_what_was_left(exhausted.left, proposal.needs, free[exhausted.region])
-    :ceiling(_, _) => false
+    :ceiling(_, _) | :block(_, _, _) => false
   }
 }
 
@@ -92,7 +92,7 @@ spec fn place_of(shortage: Shortage, targets: [Target], regions: [Region]) -> In
   match shortage {
     :outside_regions(index) => index
     :exhausted(exhausted) => targets.size + first_to_want(exhausted.region, targets, regions)
-    :ceiling(_, _) => 2 * targets.size
+    :ceiling(_, _) | :block(_, _, _) => 2 * targets.size
   }
 }
 

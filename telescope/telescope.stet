@@ -8,9 +8,9 @@ must terminate
 part merge_terms
 
 import ./award {
-  Award, book, booked, got_the_most, granted, has_no_use_for, is_no_more, is_told_why, is_useful,
-  is_whole_or_in_blocks, less_is_no_more_use, served_across_regions, served_in_order, took_poorest,
-  total_of,
+  Award, book, booked, got_the_most, granted, has_no_use_for, is_no_more, is_told_each_cause,
+  is_told_why, is_useful, is_whole_or_in_blocks, less_is_no_more_use, served_across_regions,
+  served_in_order, took_poorest, total_of,
 }
 import ./budget { Budget, Minutes, TotalMinutes, max_semester }
 import ./ceilings { all_ceilings, is_ceiling, room_for }
@@ -20,7 +20,6 @@ import ./semester {
   has_problem, is_valid, least_useful,
 }
 import ./shares { is_fair_split, split }
-import ./shortage { explains }
 import ./turns { Standing, next_partner }
 
 // One turn. `partner` is an index into the semester's partners, and `rank` into its proposals.

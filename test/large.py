@@ -131,6 +131,10 @@ def decide(partner, proposal, free, room, block):
 
     minimum, kept = math.ceil(minutes(proposal["minimum_hours"])), sum(taken.values())
     accepted = kept if kept >= minimum else 0
+    if minimum <= found and accepted < found:
+        shortages.append({"wanted_minutes": requested, "block_minutes": block,
+                          "trimmed_to_minutes": found // block * block, "left": []})
+
     if accepted:
         for slot, count in taken.items():
             free[slot] -= count
