@@ -46,3 +46,19 @@ test "a wrong overshoot is refused" {
 test "a wrong carry is refused" {
   expect refusal(giving(:carry, each(60_000_001, -60_000_001))) is not none
 }
+
+// The ranges are written out from README.md, and mustn't come from the library.
+fn range_of(figure: Figure) -> (Int, Int) {
+  match figure {
+    :block | :converted_block => (1, 1_440)
+    :overshoot | :converted_overshoot | :overshoot_of_b => (0, 1_000)
+    :carry => (-60_000_000, 60_000_000)
+  }
+}
+
+test "however a figure is given, it's merged exactly if it's in range" (drawn: Int) {
+  figure = each(Figure.all)
+  (least, most) = range_of(figure)
+  value = each(drawn, least - 1, least, most, most + 1, Int.min_value(), Int.max_value())
+  expect (refusal(giving(figure, value)) is none) == (least <= value <= most)
+}
