@@ -27,6 +27,8 @@ None.
 11. The carry forwards add up to exactly 0: every minute that one partner is owed, others owe.
 12. A proposal that finds its whole request gets exactly that, whatever the block.
 13. No partner is charged for a minute that was trimmed.
+14. A block, an overshoot or a carry that's out of range is refused, and never ignored, by the
+    library as well as the command.
 
 ## Other rules
 
@@ -80,6 +82,8 @@ None.
   Those two are compared in whole minutes, after each figure is rounded by itself. So two targets of
   0.5000002 hours ask for 60 minutes, and a minimum of 1.0000004, which is 61, is above them.
 - A semester is refused unless its carried minutes add up to 0, and the message gives their sum.
+- The library reports a figure that's out of range before any other problem. It refuses the
+  semester's overshoot even if every partner has its own.
 - Carried minutes are a whole number from -60,000,000 to 60,000,000, and an overshoot is one from 0
   to 1,000. In the JSON, 45.0 and 4.5e1 are whole too. An overshoot of null is one that's left out,
   so a partner can't use it to escape the semester's.

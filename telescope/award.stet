@@ -6,7 +6,7 @@ part award_terms
 
 import ./budget { Budget, max_items }
 import ./conditions { Conditions }
-import ./semester { BlockMinutes, Proposal, Region, Target, asked_for, find_region, least_useful }
+import ./semester { Proposal, Region, Target, ValidBlock, asked_for, find_region, least_useful }
 import ./shortage {
   Shortage, explains, explains_sky, find_shortages, is_outside, is_short, wanted_in,
 }
@@ -47,7 +47,7 @@ internal fn book(
   edit free: List<Budget>,
   proposal: Proposal,
   room: Int,
-  block: BlockMinutes = 1,
+  block: ValidBlock = 1,
 ) -> Award {
   require free.size == regions.size, room >= 0
   claim free.size == regions.size
@@ -102,7 +102,7 @@ internal fn book(
 }
 
 // Rounds the minutes that a proposal found down to whole blocks, unless they're its whole request.
-fn trim(found: Int, proposal: Proposal, block: BlockMinutes) -> Int {
+fn trim(found: Int, proposal: Proposal, block: ValidBlock) -> Int {
   require found >= 0
   claim result == after_trimming(found, proposal, block)
   claim 0 <= result <= found

@@ -61,7 +61,7 @@ spec fn most_possible(
 }
 
 // What's left of the minutes that a proposal found: its whole request, or else whole blocks.
-spec fn after_trimming(found: Int, proposal: Proposal, block: BlockMinutes) -> Int {
+spec fn after_trimming(found: Int, proposal: Proposal, block: ValidBlock) -> Int {
   if found >= asked_for(proposal) { found } else { found / block * block }
 }
 
@@ -73,7 +73,7 @@ pub spec fn got_the_most(
   regions: [Region],
   free: [Budget],
   room: Int,
-  block: BlockMinutes,
+  block: ValidBlock,
 ) -> Bool {
   most = min(room, most_possible(proposal.targets, proposal.needs, regions, free))
   kept = after_trimming(most, proposal, block)
@@ -85,7 +85,7 @@ pub spec fn got_the_most(
 // Whoever finds their whole request gets exactly that. Nobody else is given a scrap of a block, and
 // a partial grant never loses a whole one. Like `is_told_why`, this leaves out what a merge
 // refuses.
-pub spec fn is_whole_or_in_blocks(award: Award, proposal: Proposal, block: BlockMinutes) -> Bool {
+pub spec fn is_whole_or_in_blocks(award: Award, proposal: Proposal, block: ValidBlock) -> Bool {
   got = granted(award.grants)
   if award.obtainable == asked_for(proposal) {
     if least_useful(proposal) <= asked_for(proposal) { got == asked_for(proposal) }
@@ -111,7 +111,7 @@ pub spec fn is_told_each_cause(
   regions: [Region],
   free: [Budget],
   room: Int,
-  block: BlockMinutes,
+  block: ValidBlock,
 ) -> Bool {
   Award { grants, obtainable, shortages } = award
   if obtainable < least_useful(proposal) or granted(grants) >= obtainable {
@@ -206,7 +206,7 @@ pub spec fn has_no_use_for(
   proposal: Proposal,
   regions: [Region],
   room: Int,
-  block: BlockMinutes,
+  block: ValidBlock,
 ) -> Bool {
   grants = award.grants
   if grants.size == 0 {
@@ -233,7 +233,7 @@ pub proof fn less_is_no_more_use(
   proposal: Proposal,
   regions: [Region],
   room: Int,
-  block: BlockMinutes,
+  block: ValidBlock,
 ) {
   require has_no_use_for(before, award, proposal, regions, room, block), is_no_more(after, before)
   claim has_no_use_for(after, award, proposal, regions, room, block)

@@ -1,10 +1,12 @@
 // Works out the most that each partner may be given.
-import ./semester { Partner, Semester }
+import ./semester {
+  Partner, Semester, are_figures_in_range, is_carry_in_range, is_overshoot_in_range,
+}
 
 // `entitled` and the result have an item for each partner.
 pub fn all_ceilings(semester: Semester, entitled: [Int]) -> List<i128?> {
   require entitled.size == semester.partners.size
-  proved require every part in entitled { part >= 0 }
+  proved require are_figures_in_range(semester), every part in entitled { part >= 0 }
   claim result.size == entitled.size and every i, ceiling in result {
     is_ceiling(ceiling, semester.partners[i], entitled[i], semester)
   }
@@ -21,6 +23,9 @@ pub fn all_ceilings(semester: Semester, entitled: [Int]) -> List<i128?> {
 // Int.
 fn ceiling_of(partner: Partner, entitled: Int, semester: Semester) -> i128? {
   require entitled >= 0
+  proved require is_carry_in_range(partner.carried_minutes),
+    is_overshoot_in_range(partner.overshoot_percent),
+    is_overshoot_in_range(semester.overshoot_percent)
   claim is_ceiling(result, partner, entitled, semester)
 
   percent = try (partner.overshoot_percent else semester.overshoot_percent)

@@ -35,16 +35,28 @@ fn refusal(semester: Semester) -> Problem? {
 }
 
 test "a wrong block is refused" {
-  expect refusal(giving(each(:converted_block, :block), each(1_800, 1_441, 0))) is not none
+  minutes = each(1_800, 1_441, 0)
+  expect refusal(giving(each(:converted_block, :block), minutes)) == :block_out_of_range(minutes)
 }
 
-test "a wrong overshoot is refused" {
-  figure = each(Figure.converted_overshoot, Figure.overshoot, Figure.overshoot_of_b)
-  expect refusal(giving(figure, each(-5, 1_001))) is not none
+test "a wrong overshoot is refused, and is said to be the semester's or the partner's" {
+  percent = each(-5, 1_001)
+  expect refusal(giving(each(:converted_overshoot, :overshoot), percent))
+    == :overshoot_out_of_range(none, percent)
+  expect refusal(giving(:overshoot_of_b, percent)) == :overshoot_out_of_range("B", percent)
 }
 
-test "a wrong carry is refused" {
-  expect refusal(giving(:carry, each(60_000_001, -60_000_001))) is not none
+test "a wrong carry is refused, whether or not the carries add up" {
+  minutes = each(60_000_001, -60_000_001)
+  expect refusal(giving(:carry, minutes)) == :carry_out_of_range("A", minutes)
+  partners = [partner("A", 1, []), partner("B", 1, [], carried: minutes)]
+  expect refusal(Semester { regions: [], partners }) == :carry_out_of_range("B", minutes)
+}
+
+test "the semester's overshoot is refused even if no partner would use it" {
+  partners = [partner("A", 1, [], overshoot: 10)]
+  expect refusal(Semester { regions: [], partners, overshoot_percent: -5 })
+    == :overshoot_out_of_range(none, -5)
 }
 
 // The ranges are written out from README.md, and mustn't come from the library.

@@ -236,8 +236,11 @@ spec fn all_minutes(semester: Semester) -> Int {
   semester.regions.sum(region => region.available.total())
 }
 
-// Time is in whole minutes, so a block of 1 trims nothing.
-spec fn block_of(semester: Semester) -> BlockMinutes { semester.block_minutes else 1 }
+// Time is in whole minutes, so a block of 1 trims nothing. No semester is merged with a block
+// that's out of range.
+spec fn block_of(semester: Semester) -> ValidBlock {
+  ValidBlock.of(semester.block_minutes else 1) else 1
+}
 
 spec fn proposal_of(decision: Decision, semester: Semester) -> Proposal? {
   partner = semester.partners.get(decision.partner) else return none

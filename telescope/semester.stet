@@ -11,20 +11,26 @@ pub type Weight = Decimal(6)
 pub type Share = Weight where it > 0, "must be above 0"
 
 pub const max_carried = 60_000_000
+pub const max_overshoot = 1_000
+pub const max_block = 1_440
+
+// These three figures can be any Int, and a merge refuses one that's out of range. If their types
+// had the ranges, `of` would turn a wrong figure into none, which means that it's left out.
 
 // What's left over from earlier semesters. It's positive if the partner is owed time, and negative
 // for a debt.
-pub type CarriedMinutes = Int where -max_carried <= it <= max_carried
-
-pub const max_overshoot = 1_000
+pub type CarriedMinutes = Int
 
 // How far a partner may go past what it's entitled to and what it carried, as a percentage of them.
-pub type Overshoot = Int where 0 <= it <= max_overshoot
-
-pub const max_block = 1_440
+pub type Overshoot = Int
 
 // The length of the blocks that the telescope's queue is scheduled in.
-pub type BlockMinutes = Int where 1 <= it <= max_block
+pub type BlockMinutes = Int
+
+// The same figures, once they've been checked.
+internal type ValidCarry = Int where -max_carried <= it <= max_carried
+type ValidOvershoot = Int where 0 <= it <= max_overshoot
+internal type ValidBlock = Int where 1 <= it <= max_block
 
 pub data Semester {
   regions: List<Region>,
@@ -87,6 +93,9 @@ pub type Problem =
   | nothing_requested(Text)
   | minimum_above_request(Text)
   | unbalanced_carries(sum: i128)
+  | block_out_of_range(minutes: Int)
+  | overshoot_out_of_range(partner: Text?, percent: Int)  // With no partner, it's the semester's.
+  | carry_out_of_range(partner: Text, minutes: Int)
 
 pub Problem is Shown {
   fn text(self) -> Text {
@@ -99,6 +108,14 @@ pub Problem is Shown {
       :nothing_requested(name) => "proposal \"{name}\" asks for no time"
       :minimum_above_request(name) => "proposal \"{name}\" has a minimum above what it asks for"
       :unbalanced_carries(sum) => "the partners' carried minutes add up to {sum}, and not to 0"
+      :block_out_of_range(minutes) =>
+        "the semester has a block of {minutes} minutes, which must be from 1 to 1,440"
+      :overshoot_out_of_range(partner, percent) => {
+        owner = if partner is some(name) { "partner \"{name}\"" } else { "the semester" }
+        "{owner} has an overshoot of {percent} percent, which must be from 0 to 1,000"
+      }
+      :carry_out_of_range(name, minutes) => "partner \"{name}\" carries {minutes} minutes, "
+        + "which must be from -60,000,000 to 60,000,000"
     }
   }
 }
@@ -108,7 +125,35 @@ pub fn Semester.problem(self) -> Problem? {
   claim (result is none) == is_valid(self)
   claim if result is some(problem) { has_problem(self, problem) }
 
-  regions_problem(@regions) else partners_problem(@partners) else carries_problem(@partners)
+  figures_problem(self)
+    else regions_problem(@regions)
+    else partners_problem(@partners)
+    else carries_problem(@partners)
+}
+
+fn figures_problem(semester: Semester) -> Problem? {
+  claim (result is none) == are_figures_in_range(semester)
+  claim if result is some(problem) { figures_have(semester, problem) }
+
+  if semester.block_minutes is some(minutes) and ValidBlock.of(minutes) is none {
+    return :block_out_of_range(minutes)
+  }
+
+  if semester.overshoot_percent is some(percent) and ValidOvershoot.of(percent) is none {
+    return :overshoot_out_of_range(none, percent)
+  }
+
+  for partner in semester.partners {
+    if partner.overshoot_percent is some(percent) and ValidOvershoot.of(percent) is none {
+      return :overshoot_out_of_range(partner.name, percent)
+    }
+
+    if ValidCarry.of(partner.carried_minutes) is none {
+      return :carry_out_of_range(partner.name, partner.carried_minutes)
+    }
+  }
+
+  none
 }
 
 fn regions_problem(regions: [Region]) -> Problem? {
@@ -182,10 +227,30 @@ pub spec fn least_useful(proposal: Proposal) -> Int {
 }
 
 pub spec fn is_valid(semester: Semester) -> Bool {
-  are_valid_regions(semester.regions)
+  are_figures_in_range(semester)
+    and are_valid_regions(semester.regions)
     and are_valid_partners(semester.partners)
     and all_carried(semester.partners) == 0
 }
+
+pub spec fn are_figures_in_range(semester: Semester) -> Bool {
+  is_block_in_range(semester.block_minutes)
+    and is_overshoot_in_range(semester.overshoot_percent)
+    and every partner in semester.partners {
+      is_overshoot_in_range(partner.overshoot_percent)
+        and is_carry_in_range(partner.carried_minutes)
+    }
+}
+
+spec fn is_block_in_range(block: Int?) -> Bool {
+  if block is some(minutes) { 1 <= minutes <= 1_440 }
+}
+
+internal spec fn is_overshoot_in_range(overshoot: Int?) -> Bool {
+  if overshoot is some(percent) { 0 <= percent <= 1_000 }
+}
+
+internal spec fn is_carry_in_range(minutes: Int) -> Bool { -60_000_000 <= minutes <= 60_000_000 }
 
 spec fn all_carried(partners: [Partner]) -> Int { partners.sum(partner => partner.carried_minutes) }
 
@@ -217,11 +282,30 @@ spec fn lists(proposals: [Proposal], name: Text) -> Bool {
   proposals.any(proposal => proposal.name == name)
 }
 
-// The problem is a real one, and the names or the sum in it are of what's at fault.
+// The problem is a real one, and the names and the figures in it are of what's at fault.
 pub spec fn has_problem(semester: Semester, problem: Problem) -> Bool {
-  regions_have(semester.regions, problem)
+  figures_have(semester, problem)
+    or regions_have(semester.regions, problem)
     or partners_have(semester.partners, problem)
     or (problem is :unbalanced_carries(sum) and sum != 0 and sum == all_carried(semester.partners))
+}
+
+spec fn figures_have(semester: Semester, problem: Problem) -> Bool {
+  match problem {
+    :block_out_of_range(minutes) =>
+      semester.block_minutes == minutes and not is_block_in_range(semester.block_minutes)
+    :overshoot_out_of_range(none, percent) => semester.overshoot_percent == percent
+      and not is_overshoot_in_range(semester.overshoot_percent)
+    :overshoot_out_of_range(some(name), percent) => any partner in semester.partners {
+      partner.name == name
+        and partner.overshoot_percent == percent
+        and not is_overshoot_in_range(partner.overshoot_percent)
+    }
+    :carry_out_of_range(name, minutes) => any partner in semester.partners {
+      partner.name == name and partner.carried_minutes == minutes and not is_carry_in_range(minutes)
+    }
+    else => false
+  }
 }
 
 spec fn regions_have(regions: [Region], problem: Problem) -> Bool {

@@ -58,6 +58,14 @@ test "each problem is put in its own words" {
     == `proposal "p" has a minimum above what it asks for`
   expect Problem.unbalanced_carries(-7).text()
     == "the partners' carried minutes add up to -7, and not to 0"
+  expect Problem.block_out_of_range(1_800).text()
+    == "the semester has a block of 1800 minutes, which must be from 1 to 1,440"
+  expect Problem.overshoot_out_of_range(none, -5).text()
+    == "the semester has an overshoot of -5 percent, which must be from 0 to 1,000"
+  expect Problem.overshoot_out_of_range("B", 1_001).text()
+    == `partner "B" has an overshoot of 1001 percent, which must be from 0 to 1,000`
+  expect Problem.carry_out_of_range("A", 60_000_001).text()
+    == `partner "A" carries 60000001 minutes, which must be from -60,000,000 to 60,000,000`
 }
 
 test "the useful minimum is the whole request unless it's stated, and is never 0" {

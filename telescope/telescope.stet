@@ -16,8 +16,8 @@ import ./budget { Budget, Minutes, TotalMinutes, max_semester }
 import ./ceilings { all_ceilings, is_ceiling, room_for }
 import ./conditions { Conditions }
 import ./semester {
-  BlockMinutes, CarriedMinutes, Partner, Problem, Proposal, Region, Semester, asked_for,
-  has_problem, is_valid, least_useful,
+  Partner, Problem, Proposal, Region, Semester, ValidBlock, ValidCarry, are_figures_in_range,
+  asked_for, has_problem, is_valid, least_useful,
 }
 import ./shares { is_fair_split, split }
 import ./turns { Standing, next_partner }
@@ -27,11 +27,11 @@ pub data Decision { partner: Size, rank: Size, award: Award }
 
 // A partner's account, in minutes.
 pub data Balance {
-  entitled: TotalMinutes,   // Its share of all the time in the semester.
-  carried: CarriedMinutes,  // What it was owed when the semester began.
-  ceiling: i128?,           // The most that it could be given, if there was a limit.
-  accepted: TotalMinutes,   // What its proposals got.
-  carry_forward: Int,       // What it's owed now, to give as next semester's `carried_minutes`.
+  entitled: TotalMinutes,  // Its share of all the time in the semester.
+  carried: ValidCarry,     // What it was owed when the semester began.
+  ceiling: i128?,          // The most that it could be given, if there was a limit.
+  accepted: TotalMinutes,  // What its proposals got.
+  carry_forward: Int,      // What it's owed now, to give as next semester's `carried_minutes`.
 }
 
 pub data Program {
@@ -173,6 +173,7 @@ fn settle(
   proved require standings.size == semester.partners.size,
     entitled.size == standings.size,
     ceilings.size == standings.size
+  proved require are_figures_in_range(semester)
   proved require every part in entitled { 0 <= part <= max_semester }
   proved require standings.sum(standing => standing.minutes) <= max_semester
   claim result.size == standings.size and every i, balance in result {

@@ -1,11 +1,11 @@
 // Decides which partner goes next.
 import ./budget { TotalMinutes }
-import ./semester { CarriedMinutes, Share }
+import ./semester { Share, ValidCarry }
 
 // Where one partner stands, partway through a merge.
 pub data Standing {
   share: Share,
-  carried: CarriedMinutes,
+  carried: ValidCarry,
   minutes: TotalMinutes,  // What its proposals have got so far.
   waiting: Size,          // How many of them haven't been considered yet.
 }

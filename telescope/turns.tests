@@ -2,7 +2,7 @@ fn standing(
   share: Share,
   minutes: TotalMinutes,
   waiting: Size = 1,
-  carried: CarriedMinutes = 0,
+  carried: ValidCarry = 0,
 ) -> Standing {
   Standing { share, carried, minutes, waiting }
 }
