@@ -1,4 +1,5 @@
 import telescope
+import telescope/semester { Weight }
 
 const sample = `
   {
@@ -78,4 +79,32 @@ test "damaged input is refused or merged, and never panics" (position: u16, new_
   index = Int(position) % source.size
   if new_byte is some(byte) { source[index] = byte } else { source.truncate(index) }
   _ = telescope.merge(read_semester(source)) catch _ { return }
+}
+
+fn share_of(written: Str) -> Share {
+  read_semester(sample.replace("62.5", written)).partners[0].share
+}
+
+type Positive = Int where it > 0
+
+test "any share of six places keeps its exact value, however it's written" (units: Positive) {
+  share = Weight.units(each(units, 1, Int.max_value()))
+  expect share_of(each("{share}", "{share}000", "{share.units}e-6", "\"{share}\"")) == share
+}
+
+// These have at most 15 digits, which a float can hold.
+type Billionths = Int where 1_000_000 <= it < 1_000_000_000_000_000
+
+test "any longer one from 0.001 is read as the nearest millionth, halves up" (drawn: Billionths) {
+  half = drawn / 1_000 * 1_000 + 500
+  billionths = each(drawn, half - 1, half, half + 1)
+  plain = "{billionths / 1_000_000_000}.{(billionths % 1_000_000_000).zero_pad(9)}"
+  expect share_of(each(plain, "{billionths}e-9", "\"{plain}\"")).units == (billionths + 500) / 1_000
+}
+
+type Count = Int where 1 <= it <= 100_000
+
+test "so is any percentage that a script works out" (part: Count, whole: Count) {
+  units = share_of("{F64(100 * part) / F64(whole)}").units
+  expect units == (200_000_000 * part + whole) / (2 * whole)
 }
