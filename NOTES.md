@@ -89,8 +89,13 @@ None.
   so a partner can't use it to escape the semester's.
 - A block is a whole number of minutes from 1 to 1,440, and in the JSON, 30.0 and 3e1 are whole too.
   If it's left out or null, nothing is trimmed.
-- A share is above 0, with at most six decimal places. One figure of hours is at most a million, and
-  a list of regions or targets has at most ten billion, so that totals can't overflow.
+- The command rounds a long share before anything uses it, so turns and ties go by the rounded
+  share. One that would round to more than the largest is refused. The library only takes shares of
+  six places.
+- A share may be in quotes if it has no exponent. If the JSON has a wrong share and another wrong
+  field, the other is the one that's reported.
+- One figure of hours is at most a million, and a list of regions or targets has at most ten
+  billion, so that totals can't overflow.
 - The range of hours is checked on the float that's read. So digits that a float can't hold don't
   count: -1e-400 is 0, and 1000000.00000000001 is a million.
 - An unknown field in the JSON is refused, so that a misspelling can't change who gets time.

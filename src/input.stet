@@ -4,7 +4,7 @@ import telescope/budget { Budget, max_items }
 import telescope/conditions { Conditions, Moon, Seeing }
 import telescope/hours { Hours, minutes_down, minutes_up }
 import telescope/semester {
-  Partner, Proposal, Region, Semester, Share, Target, max_block, max_carried, max_overshoot,
+  Partner, Proposal, Region, Semester, Share, Target, Weight, max_block, max_carried, max_overshoot,
 }
 import telescope/sky { Area, Declination, Position, RightAscension }
 
@@ -44,7 +44,7 @@ data BySeeing { poor: Hours = 0.0, average: Hours = 0.0, steady: Hours = 0.0 }
 
 data PartnerEntry {
   name: Text,
-  share: Share,
+  share: json.RawJson,  // A Share would refuse a long number, and an F64 would change a large one.
   carried_minutes: CarriedEntry = 0,
   overshoot_percent: OvershootEntry?,
   proposals: List<ProposalEntry>,
@@ -65,7 +65,10 @@ pub fn read_semester(source: [u8]) -> Semester fails json.Error {
   entry = json.decode_strict<SemesterEntry>(source)
   Semester {
     regions: entry.regions.map(to_region),
-    partners: entry.partners.map(to_partner),
+    partners: List.filled_by(
+      entry.partners.size,
+      index => to_partner(entry.partners[index], index),
+    ),
     overshoot_percent: entry.overshoot_percent?.units,
     block_minutes: entry.block_minutes?.units,
   }
@@ -94,14 +97,37 @@ fn ByMoon.at(self, wanted: Conditions) -> Hours {
   }
 }
 
-fn to_partner(entry: PartnerEntry) -> Partner {
+fn to_partner(entry: PartnerEntry, index: Int) -> Partner {
   Partner {
     name: entry.name,
-    share: entry.share,
+    share: to_share(entry.share, "partners[{index}].share"),
     proposals: entry.proposals.map(to_proposal),
     carried_minutes: entry.carried_minutes.units,
     overshoot_percent: entry.overshoot_percent?.units,
   }
+}
+
+// Only a share that can't be read exactly is rounded. If it can't be rounded either, it's refused.
+fn to_share(written: json.RawJson, place: LogLine) -> Share {
+  written.decode<Share>() catch e {
+    rounded_share(written.text())
+      else fail json.Error { path: "{place}", reason: e.reason }.with_logged_path(place)
+  }
+}
+
+// Rounding could distort a share under the first of these, and would take one from the second on
+// past the largest. They aren't floats, which can't tell the largest share from one just above it.
+const least_rounded = json.Number.of("0.001") else panic("it's a number")
+const too_large = json.Number.of("9223372036854.7758075") else panic("it's a number")
+
+// Reads a share with over six decimal places, such as a script's 33.333333333333336, to the nearest
+// millionth. Like any other share, it may be in quotes if it has no exponent.
+fn rounded_share(written: Str) -> Share? {
+  digits = json.unquote(written) else written
+  if digits != written and digits.lower_ascii().has('e') { return none }
+  number = try json.Number.of(digits)
+  if (try number.compare(least_rounded)) < 0 or (try number.compare(too_large)) >= 0 { return none }
+  Share.of(try Weight.from_float(try number.float(), :half_up))
 }
 
 fn to_proposal(entry: ProposalEntry) -> Proposal {

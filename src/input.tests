@@ -1,5 +1,4 @@
 import telescope
-import telescope/semester { Weight }
 
 const sample = `
   {
@@ -107,4 +106,24 @@ type Count = Int where 1 <= it <= 100_000
 test "so is any percentage that a script works out" (part: Count, whole: Count) {
   units = share_of("{F64(100 * part) / F64(whole)}").units
   expect units == (200_000_000 * part + whole) / (2 * whole)
+}
+
+test "a long share is refused if it's under 0.001, though one of six places isn't" {
+  wrong = each("0.0009999", "9.999e-4", `"0.0009999"`, "0.0000005", "-33.333333333333336")
+  expect refused("62.5", wrong) == "partners[0].share"
+  expect share_of("0.000999") == 0.000999 and share_of("0.0010000001") == 0.001
+}
+
+test "rounding doesn't let in a share that's too large, or isn't a number" {
+  wrong = each(
+    "9223372036854.775808",
+    "9223372036854.7758075",
+    "1e99999999999999999999",
+    `"1e2"`,
+    `"NaN"`,
+    "null",
+    "[1]",
+  )
+  expect refused("62.5", wrong) == "partners[0].share"
+  expect share_of("9223372036854.7758074") >= 9_223_372_036_854.775
 }

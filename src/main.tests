@@ -97,6 +97,14 @@ test "a wrong semester exits with 1, and a missing one with 2" with scenarios {
   })
 }
 
+test "a share that can't be rounded exits with 1, and gives its place" with scenarios {
+  with_tool(() => {
+    share = each("0.0009999", "-33.333333333333336")
+    expect run_command("", input: example.replace(`"share": 40`, `"share": ` + share))
+      == failure(1, `"partners[1].share": must have at most 6 digits after the point`)
+  })
+}
+
 test "a reader that goes away ends the tool with 141" with scenarios {
   with_tool(() => {
     process = start_command("semester.json")
