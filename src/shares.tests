@@ -1,4 +1,5 @@
 // Holds partners to their shares, from a semester's JSON to the JSON that's written for it.
+import telescope/semester { Problem }
 import ./cases { ask, merged, partner, sky }
 
 fn large_and_small() -> List<Text> {
@@ -157,4 +158,11 @@ test "turns go by the rounded shares" {
     partner("B", [ask("B-1", "1")], share: share_of_b),
   ]
   expect merged(sky("100", partners)).decisions[0].proposal == first
+}
+
+test "a partner can only leave once its carry is moved to the others, as README.md shows" {
+  unmoved = [partner("Canada", [], carried: "-45"), partner("Chile", [], carried: "-15")]
+  expect merged(sky("10", unmoved)) fails Problem.unbalanced_carries(-60)
+  moved = [partner("Canada", [], carried: "-15"), partner("Chile", [], carried: "15")]
+  expect merged(sky("10", moved)).forwards() == [-15, 15]
 }
