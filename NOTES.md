@@ -2,7 +2,10 @@
 
 ## Open questions about the spec
 
-None.
+1. Should the library refuse a proposal's minimum that's out of range, as it does a block? Today
+   `minimum: Minutes.of(n)` is none for an n below 0 or above 60,000,000, so the proposal gets all
+   of its request or nothing. `Minutes` is the type of every amount of time, and callers already
+   give a `Minutes?` there, so closing that would make them change. The command refuses it.
 
 ## Rules that must always hold
 
@@ -23,7 +26,8 @@ None.
    they're given. A region's whole minutes and a proposal's useful minimum are counted that way.
 9. Rounding never adds more than a millisecond to a figure of available time, or takes more than a
    millisecond from a target or a minimum.
-10. No ceiling is below its partner's entitlement, and no partner gets a minute more than its ceiling.
+10. No ceiling is below its partner's entitlement, and no partner gets a minute more than its
+    ceiling.
 11. The carry forwards add up to exactly 0: every minute that one partner is owed, others owe.
 12. A proposal that finds its whole request gets exactly that, whatever the block.
 13. No partner is charged for a minute that was trimmed.
