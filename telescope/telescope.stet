@@ -160,7 +160,9 @@ pub fn merge(semester: Semester) -> Program fails Problem {
     proof the_rest_is_free(free, decisions, regions)
   }
 
-  Program { decisions, balances: settle(semester, standings, entitled, ceilings), unbooked: free }
+  balances = settle(semester, standings, entitled, ceilings)
+  prove balances.sum(balance => balance.entitled) == entitled.sum()
+  Program { decisions, balances, unbooked: free }
 }
 
 // Draws up each partner's account, once all the turns have been taken.
