@@ -1,12 +1,5 @@
 # Notes
 
-## Open questions about the spec
-
-1. Should the library refuse a proposal's minimum that's out of range, as it does a block? Today
-   `minimum: Minutes.of(n)` is none for an n below 0 or above 60,000,000, so the proposal gets all
-   of its request or nothing. `Minutes` is the type of every amount of time, and callers already
-   give a `Minutes?` there, so closing that would make them change. The command refuses it.
-
 ## Rules that must always hold
 
 1. No sky region is booked beyond its whole minutes, in any conditions.
