@@ -1,5 +1,5 @@
 // Trims partial grants to whole blocks, from a semester's JSON to the JSON that's written for it.
-import ./cases { Amount, ask, merged, partner, sky }
+import ./cases { Amount, ask, merged, partner, proposal, region, semester_of, sky, target }
 
 fn cut_and_brief() -> List<Text> {
   [partner("A", [ask("A-1", "2", minimum: "1")]), partner("B", [ask("B-1", "0.2")])]
@@ -161,4 +161,16 @@ test "one that a stray target gets trimmed to nothing is told of both" {
   expect merged(half_outside).turns() == [
     "A-1 rejected, found 25, got 0 (T2: 1 wanted, 0 left) (block of 30: 26 wanted, trimmed to 0)",
   ]
+}
+
+test "shortages list a stray target, then a region, then the ceiling, and last the block" {
+  north = region("north", [(:dark_steady, "10")], dec_from: "0")
+  targets = [target("T1", "12", dec: "45"), target("T2", "1", dec: "-45")]
+  partners = [partner("A", [proposal("A-1", targets, minimum: "2")]), partner("B", [])]
+  program = merged(semester_of([north], partners, overshoot: "15", block: "30"))
+  expect program.turns() == [
+    "A-1 partial, found 345, got 330 (T2: 60 wanted, 0 left) (north: 720 wanted, 600 left)"
+      + " (ceiling: 780 wanted, room 345) (block of 30: 780 wanted, trimmed to 330)",
+  ]
+  expect program.forwards() == [-165, 165] and program.idle() == 270
 }

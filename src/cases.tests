@@ -1,6 +1,8 @@
 // Short ways for tests to write a semester's JSON, and to read the JSON that's written for it.
+// Figures are given as text, so that a test chooses how they're spelled. An empty one is left out.
 import json { Json }
 import telescope
+import telescope/conditions { Conditions, Moon }
 import ./input
 import ./output
 
@@ -72,22 +74,35 @@ pub fn Merged.forwards(self) -> List<Int> { @balances.map(each => each.carry_for
 pub fn Merged.idle(self) -> Int { @unbooked.sum(region => total(region.time)) }
 
 // Writes a JSON object, leaving out the members that have no value.
-fn object(members: [(Str, Str)]) -> Text {
+fn object(members: [(Str, Text)]) -> Text {
   given = members.filter(((_, value)) => value != "")
   "\{" + given.map(((name, value)) => "\"{name}\": {value}").join(", ") + "}"
 }
 
 fn array(items: [Text]) -> Text { "[{items.join(", ")}]" }
 
-// A proposal with one target, which needs dark and steady time.
-pub fn ask(name: Str, hours: Str, minimum: Str = "", ra: Str = "0") -> Text {
+pub fn target(name: Str, hours: Str, ra: Str = "0", dec: Str = "0") -> Text {
+  object([("name", json.quote(name)), ("ra", ra), ("dec", dec), ("hours", hours)])
+}
+
+pub fn proposal(
+  name: Str,
+  targets: [Text],
+  minimum: Str = "",
+  needs: Conditions = :dark_steady,
+) -> Text {
   object([
     ("name", json.quote(name)),
-    ("moon", `"dark"`),
-    ("seeing", `"steady"`),
+    ("moon", json.quote(needs.moon.name)),
+    ("seeing", json.quote(needs.seeing.name)),
     ("minimum_hours", minimum),
-    ("targets", array([object([("name", `"t"`), ("ra", ra), ("dec", "0"), ("hours", hours)])])),
+    ("targets", array(targets)),
   ])
+}
+
+// A proposal with one target, which needs dark and steady time.
+pub fn ask(name: Str, hours: Str, minimum: Str = "", ra: Str = "0") -> Text {
+  proposal(name, [target("t", hours, ra)], minimum)
 }
 
 pub fn partner(
@@ -106,12 +121,43 @@ pub fn partner(
   ])
 }
 
-// One region covers the whole sky, and all of its time is dark and steady.
-pub fn sky(hours: Str, partners: [Text], overshoot: Str = "", block: Str = "") -> Text {
+pub fn region(
+  name: Str,
+  hours: [(Conditions, Str)],
+  ra_from: Str = "",
+  ra_to: Str = "",
+  dec_from: Str = "",
+) -> Text {
+  object([
+    ("name", json.quote(name)),
+    ("ra_from", ra_from),
+    ("ra_to", ra_to),
+    ("dec_from", dec_from),
+    ("hours", object(Moon.all.map(moon => (moon.name, hours_under(moon, hours))))),
+  ])
+}
+
+fn hours_under(moon: Moon, hours: [(Conditions, Str)]) -> Text {
+  listed = hours.filter(((each, _)) => each.moon == moon)
+  if listed.is_empty() { return "" }
+  object(listed.map(((each, figure)) => (each.seeing.name, figure)))
+}
+
+pub fn semester_of(
+  regions: [Text],
+  partners: [Text],
+  overshoot: Str = "",
+  block: Str = "",
+) -> Text {
   object([
     ("overshoot_percent", overshoot),
     ("block_minutes", block),
-    ("regions", `[{"name": "sky", "hours": {"dark": {"steady": ` + hours + "}}}]"),
+    ("regions", array(regions)),
     ("partners", array(partners)),
   ])
+}
+
+// A semester whose one region covers the whole sky, and only has dark and steady time.
+pub fn sky(hours: Str, partners: [Text], overshoot: Str = "", block: Str = "") -> Text {
+  semester_of([region("sky", [(:dark_steady, hours)])], partners, overshoot, block)
 }

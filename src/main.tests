@@ -1,5 +1,6 @@
 // These tests run the real main on a simulated machine.
 import server/scenarios { CommandResult, run_command, start_command }
+import ./cases { partner, proposal, sky, target }
 
 const example: Str = embed "../examples/semester.json"
 const example_report: Str = embed "../examples/report.txt"
@@ -102,6 +103,31 @@ test "a share that can't be rounded exits with 1, and gives its place" with scen
     share = each("0.0009999", "-33.333333333333336")
     expect run_command("", input: example.replace(`"share": 40`, `"share": ` + share))
       == failure(1, `"partners[1].share": must have at most 6 digits after the point`)
+  })
+}
+
+test "a wrong share is only reported if every other field is right" with scenarios {
+  with_tool(() => {
+    (dec, message) = each(
+      ("91", `"partners[1].proposals[0].targets[0].dec": must be from -90 to 90 degrees`),
+      ("90", `"partners[0].share": must be above 0`),
+    )
+    polar = proposal("B-1", [target("t", "1", dec: dec)])
+    partners = [partner("A", [], share: "0"), partner("B", [polar])]
+    expect run_command("", input: sky("10", partners)) == failure(1, message)
+  })
+}
+
+fn two_half_hours(minimum: Str) -> Text {
+  targets = [target("T1", "0.5000002"), target("T2", "0.5000002")]
+  sky("10", [partner("A", [proposal("A-1", targets, minimum)]), partner("B", [])])
+}
+
+test "a minimum that's above the request once each figure is rounded exits with 1" with scenarios {
+  with_tool(() => {
+    expect cases.merged(two_half_hours(minimum: "1")).turns() == ["A-1 accepted, found 60, got 60"]
+    expect run_command("", input: two_half_hours(minimum: "1.0000004"))
+      == failure(1, `proposal "A-1" has a minimum above what it asks for`)
   })
 }
 

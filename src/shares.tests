@@ -99,6 +99,17 @@ test "a small debt only costs it some of its overshoot" {
   expect merged(owing_and_owed(20)).ceilings() == [308, 352]
 }
 
+test "an overshoot, a block and carries may be in quotes, and a null overshoot is the semester's" {
+  owing = partner("A", [ask("A-1", "8", minimum: "2")], carried: `"-20"`, overshoot: "null")
+  owed = partner("B", [], carried: `"20"`)
+  program = merged(sky("10", [owing, owed], overshoot: `"10"`, block: `"30"`))
+  expect program.turns() == [
+    "A-1 partial, found 308, got 300 (ceiling: 480 wanted, room 308)"
+      + " (block of 30: 480 wanted, trimmed to 300)",
+  ]
+  expect program.ceilings() == [308, 352] and program.forwards() == [-170, 170]
+}
+
 test "a debt is repaid when the partner that's owed asks for the time" {
   owing = partner("A", [ask("A-1", "100", minimum: "1")], carried: "-3000")
   owed = partner("B", [ask("B-1", "100", minimum: "1")], carried: "3000")

@@ -59,6 +59,12 @@ test "the semester's overshoot is refused even if no partner would use it" {
     == :overshoot_out_of_range(none, -5)
 }
 
+test "a wrong block is reported before a repeated partner" {
+  twice = Semester { regions: [], partners: [partner("A", 1, []), partner("A", 1, [])] }
+  expect refusal(Semester { ..twice, block_minutes: 0 }) == :block_out_of_range(0)
+  expect refusal(Semester { ..twice, block_minutes: 30 }) == :repeated_partner("A")
+}
+
 // The ranges are written out from README.md, and mustn't come from the library.
 fn range_of(figure: Figure) -> (Int, Int) {
   match figure {
