@@ -8,7 +8,7 @@ import ./budget { Budget, max_items }
 import ./conditions { Conditions }
 import ./semester { Proposal, Region, Target, ValidBlock, asked_for, find_region, least_useful }
 import ./shortage {
-  Shortage, explains, explains_sky, find_shortages, is_outside, is_short, wanted_in,
+  Shortage, find_shortages, is_outside, is_short, lists_each_cause_in_order, wanted_in,
 }
 
 // The time for one target. `region` is an index, and is none for a target outside every region.
@@ -65,29 +65,28 @@ internal fn book(
   claim served_across_regions(result.grants, proposal, free)
   claim got_the_most(result, proposal, regions, old free, room, block)
   claim is_whole_or_in_blocks(result, proposal, block)
-  claim is_told_each_cause(result, proposal, regions, old free, room, block)
+  claim lists_each_cause_in_order(
+    result.shortages,
+    proposal,
+    regions,
+    old free,
+    room,
+    block,
+    result.obtainable,
+    granted(result.grants),
+  )
   claim is_told_why(result, proposal)
   claim has_no_use_for(free, result, proposal, regions, room, block)
   claim is_no_more(free, old free)
 
-  var shortages = find_shortages(regions, free, proposal, room)
-  proof short_unless_all_fits(
-    if room < asked_for(proposal) { shortages[..shortages.size - 1] } else { shortages },
-    proposal,
-    regions,
-    free,
-  )
   var left = copy free
   var grants = draw_targets(regions, edit left, proposal, room)
   obtainable = grants.sum(grant => grant.time.total())
   prove obtainable == min(room, most_possible(proposal.targets, proposal.needs, regions, free))
   kept = trim(obtainable, proposal, block)
-  minimum = proposal.useful_minimum()
-  if kept < obtainable and obtainable >= minimum {
-    shortages.push(:block(proposal.requested(), block, kept))
-  }
-
-  if kept < minimum { return Award { grants: [], obtainable, shortages } }
+  shortages = find_shortages(regions, free, proposal, room, block, obtainable, kept)
+  proof short_unless_all_is_found(shortages, proposal, regions, free, room, block, obtainable, kept)
+  if kept < proposal.useful_minimum() { return Award { grants: [], obtainable, shortages } }
 
   // Drawing again, with less room, leaves the trimmed minutes free.
   if kept < obtainable {

@@ -94,35 +94,14 @@ pub spec fn is_whole_or_in_blocks(award: Award, proposal: Proposal, block: Valid
   }
 }
 
-// Whoever gets less than they asked for is given a reason, and nobody else is. This leaves out a
-// proposal that asks for no time or for less than its minimum, since a merge refuses those.
+// Whoever gets less than they asked for is given a reason, and nobody else is. This only says
+// whether there's a reason, and `lists_each_cause_in_order` says which. It leaves out a proposal
+// that asks for no time or for less than its minimum, since a merge refuses those.
 pub spec fn is_told_why(award: Award, proposal: Proposal) -> Bool {
   if least_useful(proposal) <= asked_for(proposal) {
     granted(award.grants) <= asked_for(proposal)
       and (award.shortages.size > 0) == (granted(award.grants) < asked_for(proposal))
   }
-}
-
-// The sky's and the ceiling's shortages come first. The block follows them exactly when the
-// proposal found at least its minimum, and got less than it found.
-pub spec fn is_told_each_cause(
-  award: Award,
-  proposal: Proposal,
-  regions: [Region],
-  free: [Budget],
-  room: Int,
-  block: ValidBlock,
-) -> Bool {
-  Award { grants, obtainable, shortages } = award
-  if obtainable < least_useful(proposal) or granted(grants) >= obtainable {
-    return explains(shortages, proposal, regions, free, room)
-  }
-
-  shortages.last() is some(:block(wanted, reported_block, trimmed_to))
-    and wanted == asked_for(proposal)
-    and reported_block == block
-    and trimmed_to == obtainable / block * block
-    and explains(shortages[..shortages.size - 1], proposal, regions, free, room)
 }
 
 // Wherever a grant has time, none is left free in poorer conditions that would have done.
@@ -328,17 +307,25 @@ proof fn wants_add_up(targets: [Target], regions: [Region]) {
   }
 }
 
-proof fn short_unless_all_fits(
+// A proposal has a shortage exactly when it found less than it asked for.
+proof fn short_unless_all_is_found(
   shortages: [Shortage],
   proposal: Proposal,
   regions: [Region],
   free: [Budget],
+  room: Int,
+  block: ValidBlock,
+  found: Int,
+  kept: Int,
 ) {
-  require free.size == regions.size, explains_sky(shortages, proposal, regions, free)
-
   spec targets = proposal.targets
   spec most = most_possible(targets, proposal.needs, regions, free)
-  claim most <= asked_for(proposal) and (shortages.size > 0) == (most < asked_for(proposal))
+
+  require free.size == regions.size
+  require found == min(room, most), kept == after_trimming(found, proposal, block)
+  require lists_each_cause_in_order(shortages, proposal, regions, free, room, block, found, kept)
+
+  claim most <= asked_for(proposal) and (shortages.size > 0) == (found < asked_for(proposal))
 
   wants_add_up(targets, regions)
   spec indexes = range_list(0, regions.size)

@@ -147,16 +147,18 @@ spec fn are_all_whole_or_in_blocks(decisions: [Decision], semester: Semester) ->
 }
 
 // A proposal's shortages are those that the earlier turns left it with, and any trimming.
-spec fn are_all_explained(decisions: [Decision], semester: Semester, ceilings: [i128?]) -> Bool {
+spec fn all_list_each_cause(decisions: [Decision], semester: Semester, ceilings: [i128?]) -> Bool {
   every turn, decision in decisions {
     proposal_of(decision, semester) is some(proposal)
-      and is_told_each_cause(
-        decision.award,
+      and lists_each_cause_in_order(
+        decision.award.shortages,
         proposal,
         semester.regions,
         free_after(decisions[..turn], semester.regions),
         room_after(decisions[..turn], decision.partner, proposal, ceilings),
         block_of(semester),
+        decision.award.obtainable,
+        granted(decision.award.grants),
       )
   }
 }

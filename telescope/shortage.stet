@@ -6,8 +6,9 @@ part shortage_terms
 
 import ./budget { Budget, Minutes }
 import ./conditions { Conditions }
-import ./semester { Proposal, Region, Target, asked_for, find_region }
+import ./semester { Proposal, Region, Target, ValidBlock, asked_for, find_region, least_useful }
 
+// The causes, in the order that a proposal's shortages list them.
 pub type Shortage =
   | outside_regions(target: Size)  // The target with this index is in none of the regions.
   | exhausted(Exhausted)
@@ -24,20 +25,28 @@ pub data Exhausted {
 // The minutes that were still free when the proposal's turn began.
 pub data Remainder { conditions: Conditions, minutes: Minutes }
 
-// Lists what the sky is short of, whatever the room, and then the ceiling if the room is too small.
-// `free` has a budget for each region.
+// Lists each cause of a proposal going without. `free` has what each region had when its turn
+// began. `found` is the minutes that it found there, and `kept` is what trimming left of those.
 internal fn find_shortages(
   regions: [Region],
   free: [Budget],
   proposal: Proposal,
   room: Int,
+  block: ValidBlock,
+  found: Int,
+  kept: Int,
 ) -> List<Shortage> {
   require free.size == regions.size
-  claim explains(result, proposal, regions, free, room)
+  proved require kept == found or kept == found / block * block
+  claim lists_each_cause_in_order(result, proposal, regions, free, room, block, found, kept)
 
   var shortages = sky_shortages(regions, free, proposal)
   wanted = proposal.requested()
   if room < wanted { shortages.push(:ceiling(wanted, room)) }
+  if kept < found and found >= proposal.useful_minimum() {
+    shortages.push(:block(wanted, block, kept))
+  }
+
   shortages
 }
 
@@ -45,7 +54,9 @@ internal fn find_shortages(
 // order of the targets.
 fn sky_shortages(regions: [Region], free: [Budget], proposal: Proposal) -> List<Shortage> {
   require free.size == regions.size
-  claim explains_sky(result, proposal, regions, free)
+  claim every shortage in result { is_true_of_sky(shortage, proposal, regions, free) }
+  claim names_all_the_sky_lacked(result, proposal, regions, free)
+  claim are_in_order(result, proposal.targets, regions)
 
   spec targets = proposal.targets
   var shortages = List<Shortage>(), wanted_by_region = Map<Size, Int>()
@@ -65,7 +76,7 @@ fn sky_shortages(regions: [Region], free: [Budget], proposal: Proposal) -> List<
 
   entries = wanted_by_region.entry_list()
   for done, entry in entries {
-    invariant every shortage in shortages { is_real(shortage, proposal, regions, free) }
+    invariant every shortage in shortages { is_true_of_sky(shortage, proposal, regions, free) }
 
     invariant every at in 0..done {
       if is_short(entries[at].key, proposal, regions, free) {

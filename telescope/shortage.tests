@@ -1,12 +1,14 @@
 import ./samples { proposal, region }
 
+// Nothing is trimmed here. award.tests has the block's shortage.
 fn shortages_of(asking: Proposal, room: Int? = none) -> List<Shortage> {
   regions = [
     region(:east, [(:bright_poor, 600), (:dark_steady, 30)]),
     region(:west, [(:dark_average, 45)]),
   ]
 
-  find_shortages(regions, regions.map(each => each.available), asking, room else asking.requested())
+  free = regions.map(each => each.available)
+  find_shortages(regions, free, asking, room else asking.requested(), block: 1, found: 0, kept: 0)
 }
 
 test "a proposal that just fits has no shortage" {

@@ -2,47 +2,79 @@
 
 part of shortage
 
-pub spec fn wanted_in(region: Int, targets: [Target], regions: [Region]) -> Int {
-  targets.sum(target => if find_region(regions, target.position) is some(at) and at == region {
-    target.minutes
-  } else {
-    0
-  })
-}
-
-// The sky's shortages come first. The ceiling follows them exactly when the room is too small.
-pub spec fn explains(
+// The whole rule for a proposal's shortages: each one is true, none is missing, and they're in
+// order. `found` is the minutes that the proposal found, and `got` is those that it was left with.
+internal spec fn lists_each_cause_in_order(
   shortages: [Shortage],
   proposal: Proposal,
   regions: [Region],
   free: [Budget],
   room: Int,
+  block: ValidBlock,
+  found: Int,
+  got: Int,
 ) -> Bool {
-  if room >= asked_for(proposal) { return explains_sky(shortages, proposal, regions, free) }
-  shortages.last() is some(:ceiling(wanted, reported_room))
-    and wanted == asked_for(proposal)
-    and reported_room == room
-    and explains_sky(shortages[..shortages.size - 1], proposal, regions, free)
+  asked = asked_for(proposal)
+  lacked_room = room < asked
+  lost_to_block = found >= least_useful(proposal) and got < found
+  are_all_true = every shortage in shortages {
+    match shortage {
+      :outside_regions(_) | :exhausted(_) => is_true_of_sky(shortage, proposal, regions, free)
+      :ceiling(wanted, told_room) => lacked_room and wanted == asked and told_room == room
+      :block(wanted, told_block, trimmed_to) => lost_to_block
+        and wanted == asked
+        and told_block == block
+        and trimmed_to == found / block * block
+    }
+  }
+
+  is_none_missing = names_all_the_sky_lacked(shortages, proposal, regions, free)
+    and (if lacked_room { shortages.any(shortage => shortage is :ceiling(_, _)) })
+    and (if lost_to_block { shortages.any(shortage => shortage is :block(_, _, _)) })
+
+  are_all_true and is_none_missing and are_in_order(shortages, proposal.targets, regions)
 }
 
-// Every shortage is a real one of sky, none is missing, and each is listed once, in order.
-pub spec fn explains_sky(
+// No two have the same place, so none is listed twice.
+spec fn are_in_order(shortages: [Shortage], targets: [Target], regions: [Region]) -> Bool {
+  every later in 0..shortages.size {
+    every earlier in 0..later {
+      place_of(shortages[earlier], targets, regions) < place_of(shortages[later], targets, regions)
+    }
+  }
+}
+
+// Targets outside every region come first, and then regions by the first target that wants them.
+// Next comes the ceiling, and last the block.
+spec fn place_of(shortage: Shortage, targets: [Target], regions: [Region]) -> Int {
+  match shortage {
+    :outside_regions(index) => index
+    :exhausted(exhausted) => targets.size + first_to_want(exhausted.region, targets, regions)
+    :ceiling(_, _) => 2 * targets.size + 1
+    :block(_, _, _) => 2 * targets.size + 2
+  }
+}
+
+spec fn names_all_the_sky_lacked(
   shortages: [Shortage],
   proposal: Proposal,
   regions: [Region],
   free: [Budget],
 ) -> Bool {
-  (every shortage in shortages { is_real(shortage, proposal, regions, free) })
-    and (every index, target in proposal.targets {
-      if is_outside(target, regions) { names_target(shortages, index) }
-    })
-    and (every region in 0..free.size {
+  (every index, target in proposal.targets {
+    if is_outside(target, regions) { names_target(shortages, index) }
+  })
+    and every region in 0..free.size {
       if is_short(region, proposal, regions, free) { names_region(shortages, region) }
-    })
-    and are_in_order(shortages, proposal.targets, regions)
+    }
 }
 
-spec fn is_real(shortage: Shortage, proposal: Proposal, regions: [Region], free: [Budget]) -> Bool {
+spec fn is_true_of_sky(
+  shortage: Shortage,
+  proposal: Proposal,
+  regions: [Region],
+  free: [Budget],
+) -> Bool {
   match shortage {
     :outside_regions(index) =>
       index < proposal.targets.size and is_outside(proposal.targets[index], regions)
@@ -51,6 +83,14 @@ spec fn is_real(shortage: Shortage, proposal: Proposal, regions: [Region], free:
       and is_what_was_left(exhausted.left, proposal.needs, free[exhausted.region])
     :ceiling(_, _) | :block(_, _, _) => false
   }
+}
+
+pub spec fn wanted_in(region: Int, targets: [Target], regions: [Region]) -> Int {
+  targets.sum(target => if find_region(regions, target.position) is some(at) and at == region {
+    target.minutes
+  } else {
+    0
+  })
 }
 
 pub spec fn is_outside(target: Target, regions: [Region]) -> Bool {
@@ -77,23 +117,6 @@ spec fn names_target(shortages: [Shortage], target: Int) -> Bool {
 
 spec fn names_region(shortages: [Shortage], region: Int) -> Bool {
   shortages.any(shortage => shortage is :exhausted(exhausted) and exhausted.region == region)
-}
-
-spec fn are_in_order(shortages: [Shortage], targets: [Target], regions: [Region]) -> Bool {
-  every later in 0..shortages.size {
-    every earlier in 0..later {
-      place_of(shortages[earlier], targets, regions) < place_of(shortages[later], targets, regions)
-    }
-  }
-}
-
-// Targets outside every region come first, and then regions by the first target that wants them.
-spec fn place_of(shortage: Shortage, targets: [Target], regions: [Region]) -> Int {
-  match shortage {
-    :outside_regions(index) => index
-    :exhausted(exhausted) => targets.size + first_to_want(exhausted.region, targets, regions)
-    :ceiling(_, _) | :block(_, _, _) => 2 * targets.size
-  }
 }
 
 spec fn first_to_want(region: Int, targets: [Target], regions: [Region]) -> Int {

@@ -8,9 +8,9 @@ must terminate
 part merge_terms
 
 import ./award {
-  Award, book, booked, got_the_most, granted, has_no_use_for, is_no_more, is_told_each_cause,
-  is_told_why, is_useful, is_whole_or_in_blocks, less_is_no_more_use, served_across_regions,
-  served_in_order, took_poorest, total_of,
+  Award, book, booked, got_the_most, granted, has_no_use_for, is_no_more, is_told_why, is_useful,
+  is_whole_or_in_blocks, less_is_no_more_use, served_across_regions, served_in_order, took_poorest,
+  total_of,
 }
 import ./budget { Budget, Minutes, TotalMinutes, max_semester }
 import ./ceilings { all_ceilings, is_ceiling, room_for }
@@ -20,6 +20,7 @@ import ./semester {
   asked_for, has_problem, is_valid, least_useful,
 }
 import ./shares { is_fair_split, split }
+import ./shortage { lists_each_cause_in_order }
 import ./turns { Standing, next_partner }
 
 // One turn. `partner` is an index into the semester's partners, and `rank` into its proposals.
@@ -75,7 +76,7 @@ pub fn merge(semester: Semester) -> Program fails Problem {
   }
 
   claim if succeeds {
-    are_all_explained(result.decisions, semester, ceilings_in(result))
+    all_list_each_cause(result.decisions, semester, ceilings_in(result))
   }
 
   claim if succeeds { are_all_whole_or_in_blocks(result.decisions, semester) }
@@ -135,7 +136,7 @@ pub fn merge(semester: Semester) -> Program fails Problem {
     invariant all_served_across_regions(decisions, semester)
     invariant are_within_ceilings(decisions, ceilings)
     invariant all_got_the_most(decisions, semester, ceilings)
-    invariant are_all_explained(decisions, semester, ceilings)
+    invariant all_list_each_cause(decisions, semester, ceilings)
     invariant are_all_whole_or_in_blocks(decisions, semester)
     invariant are_all_told_why(decisions, semester)
     invariant is_nothing_wasted(free, decisions, semester, ceilings)
