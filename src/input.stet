@@ -3,20 +3,9 @@ import json { Json }
 import telescope/budget { Budget, max_items }
 import telescope/conditions { Conditions, Moon, Seeing }
 import telescope/hours { Hours, minutes_down, minutes_up }
-import telescope/semester {
-  Partner, Proposal, Region, Semester, Share, Target, Weight, max_block, max_carried, max_overshoot,
-}
+import telescope/semester { Partner, Proposal, Region, Semester, Share, Target, Weight }
 import telescope/sky { Area, Declination, Position, RightAscension }
-
-// An Int would refuse the 45.0 that a script may write, though that's a whole number.
-type Whole = Decimal(0)
-
-type CarriedEntry = Whole
-  where -max_carried <= it.units <= max_carried, "must be from -60,000,000 to 60,000,000 minutes"
-
-type OvershootEntry = Whole where 0 <= it.units <= max_overshoot, "must be from 0 to 1,000 percent"
-
-type BlockEntry = Whole where 1 <= it.units <= max_block, "must be from 1 to 1,440 minutes"
+import ./figures { BlockEntry, CarriedEntry, OvershootEntry }
 
 data SemesterEntry is Json {
   overshoot_percent: OvershootEntry?,
@@ -69,8 +58,8 @@ pub fn read_semester(source: [u8]) -> Semester fails json.Error {
       entry.partners.size,
       index => to_partner(entry.partners[index], index),
     ),
-    overshoot_percent: entry.overshoot_percent?.units,
-    block_minutes: entry.block_minutes?.units,
+    overshoot_percent: entry.overshoot_percent.map(percent => Int(percent)),
+    block_minutes: entry.block_minutes.map(minutes => Int(minutes)),
   }
 }
 
@@ -102,8 +91,8 @@ fn to_partner(entry: PartnerEntry, index: Int) -> Partner {
     name: entry.name,
     share: to_share(entry.share, "partners[{index}].share"),
     proposals: entry.proposals.map(to_proposal),
-    carried_minutes: entry.carried_minutes.units,
-    overshoot_percent: entry.overshoot_percent?.units,
+    carried_minutes: Int(entry.carried_minutes),
+    overshoot_percent: entry.overshoot_percent.map(percent => Int(percent)),
   }
 }
 

@@ -1,11 +1,4 @@
-import ./semester { CarriedMinutes, Overshoot }
-
-fn ceiling(
-  entitled: Int,
-  common: Overshoot?,
-  own: Overshoot? = none,
-  carried: CarriedMinutes = 0,
-) -> i128? {
+fn ceiling(entitled: Int, common: Int?, own: Int? = none, carried: Int = 0) -> i128? {
   partner = Partner {
     name: "A",
     share: 1,

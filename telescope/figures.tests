@@ -1,6 +1,6 @@
 // Gives a merge the blocks, overshoots and carries that a caller only learns as it runs.
 import ./samples { partner, region }
-import ./semester { BlockMinutes, Overshoot, Partner, Problem, Semester }
+import ./semester { BlockMinutes, CarriedMinutes, Overshoot, Partner, Problem, Semester }
 import ./telescope { merge }
 
 type Figure = block | converted_block | overshoot | converted_overshoot | overshoot_of_b | carry
@@ -47,7 +47,7 @@ test "a wrong overshoot is refused, and is said to be the semester's or the part
 }
 
 test "a wrong carry is refused, whether or not the carries add up" {
-  minutes = each(60_000_001, -60_000_001)
+  minutes: CarriedMinutes = each(60_000_001, -60_000_001)
   expect refusal(giving(:carry, minutes)) == :carry_out_of_range("A", minutes)
   partners = [partner("A", 1, []), partner("B", 1, [], carried: minutes)]
   expect refusal(Semester { regions: [], partners }) == :carry_out_of_range("B", minutes)

@@ -1,7 +1,7 @@
 // Short ways for tests to build a semester.
 import ./budget { Budget, Minutes }
 import ./conditions { Conditions }
-import ./semester { CarriedMinutes, Overshoot, Partner, Proposal, Region, Share, Target }
+import ./semester { Partner, Proposal, Region, Share, Target }
 import ./sky { Area, Position }
 
 // Tests use a sky with two regions, and a gap that neither of them covers.
@@ -35,8 +35,8 @@ pub fn partner(
   name: Str,
   share: Share,
   take proposals: List<Proposal>,
-  carried: CarriedMinutes = 0,
-  overshoot: Overshoot? = none,
+  carried: Int = 0,
+  overshoot: Int? = none,
 ) -> Partner {
   Partner { name, share, proposals, carried_minutes: carried, overshoot_percent: overshoot }
 }

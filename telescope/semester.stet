@@ -2,7 +2,7 @@
 
 pub module
 
-part semester_checks, semester_problems, semester_terms
+part semester_checks, semester_problems, semester_ranges, semester_terms
 
 import ./budget { Budget, Minutes, max_items }
 import ./conditions { Conditions }
@@ -12,43 +12,25 @@ import ./sky { Area, Position }
 pub type Weight = Decimal(6)
 pub type Share = Weight where it > 0, "must be above 0"
 
-pub const max_carried = 60_000_000
-pub const max_overshoot = 1_000
-pub const max_block = 1_440
-
-// These three figures can be any Int, and a merge refuses one that's out of range. If their types
-// had the ranges, `of` would turn a wrong figure into none, which means that it's left out.
-
-// What's left over from earlier semesters. It's positive if the partner is owed time, and negative
-// for a debt.
-pub type CarriedMinutes = Int
-
-// How far a partner may go past what it's entitled to and what it carried, as a percentage of them.
-pub type Overshoot = Int
-
-// The length of the blocks that the telescope's queue is scheduled in.
-pub type BlockMinutes = Int
-
-// The same figures, once they've been checked.
-internal type ValidCarry = Int where -max_carried <= it <= max_carried
-type ValidOvershoot = Int where 0 <= it <= max_overshoot
-internal type ValidBlock = Int where 1 <= it <= max_block
-
+// An overshoot is how far a partner may go past what it's entitled to and what it carried, as a
+// percentage of them. A block is the length that the telescope's queue is scheduled in.
 pub data Semester {
   regions: List<Region>,
   partners: List<Partner>,
-  overshoot_percent: Overshoot? = none,  // Without one, only a partner with its own has a ceiling.
-  block_minutes: BlockMinutes? = none,   // A partial grant is rounded down to whole blocks.
+  overshoot_percent: Int? = none,  // Without one, only a partner with its own has a ceiling.
+  block_minutes: Int? = none,      // A partial grant is rounded down to whole blocks.
 } where regions.size <= max_items
 
 pub data Region { name: Text, area: Area, available: Budget }
 
+// Carried minutes are left over from earlier semesters. They're positive if the partner is owed
+// time, and negative for a debt.
 pub data Partner {
   name: Text,
   share: Share,
-  proposals: List<Proposal>,             // In the partner's own order, best first.
-  carried_minutes: CarriedMinutes = 0,   // The partners' have to add up to 0.
-  overshoot_percent: Overshoot? = none,  // This replaces the semester's.
+  proposals: List<Proposal>,       // In the partner's own order, best first.
+  carried_minutes: Int = 0,        // The partners' have to add up to 0.
+  overshoot_percent: Int? = none,  // This replaces the semester's.
 }
 
 pub data Proposal {

@@ -37,7 +37,7 @@ test "a proposal has to ask for some time, and for at least its minimum" {
   expect problem_with_proposal([20, 40], each(0, 60)) is none
 }
 
-fn problem_with_carries(first: CarriedMinutes, second: CarriedMinutes) -> Problem? {
+fn problem_with_carries(first: Int, second: Int) -> Problem? {
   problem_with_partners([partner("A", 1, [], carried: first), partner("B", 1, [], carried: second)])
 }
 

@@ -17,20 +17,20 @@ fn figures_problem(semester: Semester) -> Problem? {
   claim (result is none) == are_figures_in_range(semester)
   claim if result is some(problem) { figures_have(semester, problem) }
 
-  if semester.block_minutes is some(minutes) and ValidBlock.of(minutes) is none {
+  if semester.block_minutes is some(minutes) and not Range.block.has(minutes) {
     return :block_out_of_range(minutes)
   }
 
-  if semester.overshoot_percent is some(percent) and ValidOvershoot.of(percent) is none {
+  if semester.overshoot_percent is some(percent) and not Range.overshoot.has(percent) {
     return :overshoot_out_of_range(none, percent)
   }
 
   for partner in semester.partners {
-    if partner.overshoot_percent is some(percent) and ValidOvershoot.of(percent) is none {
+    if partner.overshoot_percent is some(percent) and not Range.overshoot.has(percent) {
       return :overshoot_out_of_range(partner.name, percent)
     }
 
-    if ValidCarry.of(partner.carried_minutes) is none {
+    if not Range.carry.has(partner.carried_minutes) {
       return :carry_out_of_range(partner.name, partner.carried_minutes)
     }
   }

@@ -28,13 +28,13 @@ pub Problem is Shown {
       :minimum_above_request(name) => "proposal \"{name}\" has a minimum above what it asks for"
       :unbalanced_carries(sum) => "the partners' carried minutes add up to {sum}, and not to 0"
       :block_out_of_range(minutes) =>
-        "the semester has a block of {minutes} minutes, which must be from 1 to 1,440"
+        "the semester has a block of {minutes} minutes, which {Range.block.rule()}"
       :overshoot_out_of_range(partner, percent) => {
         owner = if partner is some(name) { "partner \"{name}\"" } else { "the semester" }
-        "{owner} has an overshoot of {percent} percent, which must be from 0 to 1,000"
+        "{owner} has an overshoot of {percent} percent, which {Range.overshoot.rule()}"
       }
-      :carry_out_of_range(name, minutes) => "partner \"{name}\" carries {minutes} minutes, "
-        + "which must be from -60,000,000 to 60,000,000"
+      :carry_out_of_range(name, minutes) =>
+        "partner \"{name}\" carries {minutes} minutes, which {Range.carry.rule()}"
     }
   }
 }
