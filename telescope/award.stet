@@ -6,7 +6,9 @@ part award_terms
 
 import ./budget { Budget, max_items }
 import ./conditions { Conditions }
-import ./semester { Proposal, Region, Target, ValidBlock, asked_for, find_region, least_useful }
+import ./semester {
+  Proposal, Region, Target, asked_for, find_region, is_block_in_range, least_useful,
+}
 import ./shortage {
   Shortage, find_shortages, is_outside, is_short, lists_each_cause_in_order, wanted_in,
 }
@@ -47,9 +49,10 @@ internal fn book(
   edit free: List<Budget>,
   proposal: Proposal,
   room: Int,
-  block: ValidBlock = 1,
+  block: Int?,
 ) -> Award {
   require free.size == regions.size, room >= 0
+  proved require is_block_in_range(block)
   claim free.size == regions.size
   claim every region in 0..free.size {
     every each: Conditions {
@@ -101,12 +104,14 @@ internal fn book(
 }
 
 // Rounds the minutes that a proposal found down to whole blocks, unless they're its whole request.
-fn trim(found: Int, proposal: Proposal, block: ValidBlock) -> Int {
+fn trim(found: Int, proposal: Proposal, block: Int?) -> Int {
   require found >= 0
+  proved require is_block_in_range(block)
   claim result == after_trimming(found, proposal, block)
   claim 0 <= result <= found
 
-  if found < proposal.requested() { found - found % block } else { found }
+  length = block else return found
+  if found < proposal.requested() { found - found % length } else { found }
 }
 
 // All of a proposal's targets need the same conditions, so serving them in order finds as much time

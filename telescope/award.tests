@@ -9,7 +9,7 @@ fn all_free() -> List<Budget> { regions().map(each => each.available) }
 test "each target draws on its own region" {
   var free = all_free()
   wide = proposal("wide", :bright_poor, [(:west, 40), (:east, 70)])
-  award = book(regions(), edit free, wide, 110)
+  award = book(regions(), edit free, wide, 110, block: none)
   expect award.verdict(wide) == :accepted and award.minutes() == 110
   expect award.grants == [
     Grant { region: 1, time: Budget.of([(:gray_average, 40)]) },
@@ -21,7 +21,7 @@ test "each target draws on its own region" {
 test "exactly the minimum is enough, and earlier targets get it" {
   var free = all_free()
   deep = proposal("deep", :dark_poor, [(:east, 20), (:east, 20), (:east, 20)], minimum: 30)
-  award = book(regions(), edit free, deep, 60)
+  award = book(regions(), edit free, deep, 60, block: none)
   expect award.verdict(deep) == :partial
   expect award.grants.map(grant => grant.time.total()) == [20, 10, 0]
 }
@@ -29,7 +29,7 @@ test "exactly the minimum is enough, and earlier targets get it" {
 test "a minute under the minimum gets nothing, and leaves the time for others" {
   var free = all_free()
   deep = proposal("deep", :dark_poor, [(:east, 60)], minimum: 31)
-  award = book(regions(), edit free, deep, 60)
+  award = book(regions(), edit free, deep, 60, block: none)
   expect award.verdict(deep) == :rejected
   expect award.minutes() == 0 and award.obtainable == 30
   expect free == all_free()
@@ -38,7 +38,7 @@ test "a minute under the minimum gets nothing, and leaves the time for others" {
 test "a target outside every region gets nothing, but the others still can" {
   var free = all_free()
   stray = proposal("stray", :bright_poor, [(:gap, 20), (:west, 20)], minimum: 20)
-  expect book(regions(), edit free, stray, 40).grants == [
+  expect book(regions(), edit free, stray, 40, block: none).grants == [
     Grant { region: none, time: Budget {} },
     Grant { region: 1, time: Budget.of([(:gray_average, 20)]) },
   ]
@@ -48,7 +48,7 @@ test "the room goes to the targets in their order, across regions" {
   var free = all_free()
   wide =
     proposal("wide", :bright_poor, [(:west, 50), (:gap, 5), (:east, 70), (:east, 5)], minimum: 0)
-  award = book(regions(), edit free, wide, 110)
+  award = book(regions(), edit free, wide, 110, block: none)
   expect award.grants.map(grant => grant.time.total()) == [45, 0, 65, 0]
   expect free == [Budget.of([(:dark_steady, 25)]), Budget {}]
 }
@@ -56,10 +56,10 @@ test "the room goes to the targets in their order, across regions" {
 test "room for a minute under the minimum gets nothing, and leaves the time for others" {
   var free = all_free()
   deep = proposal("deep", :bright_poor, [(:east, 60)], minimum: 31)
-  award = book(regions(), edit free, deep, 30)
+  award = book(regions(), edit free, deep, 30, block: none)
   expect award == Award { grants: [], obtainable: 30, shortages: [:ceiling(60, 30)] }
   expect free == all_free()
-  expect book(regions(), edit free, deep, 31).minutes() == 31
+  expect book(regions(), edit free, deep, 31, block: none).minutes() == 31
 }
 
 test "a cut is trimmed in its total, from its last targets and their best conditions" {

@@ -60,9 +60,14 @@ spec fn most_possible(
   range_list(0, regions.size).sum(region => most_from(region, targets, needs, regions, free))
 }
 
-// What's left of the minutes that a proposal found: its whole request, or else whole blocks.
-spec fn after_trimming(found: Int, proposal: Proposal, block: ValidBlock) -> Int {
-  if found >= asked_for(proposal) { found } else { found / block * block }
+// What's left of the minutes that a proposal found. If the semester has blocks, that's its whole
+// request, or else whole blocks.
+spec fn after_trimming(found: Int, proposal: Proposal, block: Int?) -> Int {
+  if block is some(length) and found < asked_for(proposal) {
+    found / length * length
+  } else {
+    found
+  }
 }
 
 // The proposal found all the time that it could within its partner's room. It got what trimming
@@ -73,7 +78,7 @@ pub spec fn got_the_most(
   regions: [Region],
   free: [Budget],
   room: Int,
-  block: ValidBlock,
+  block: Int?,
 ) -> Bool {
   most = min(room, most_possible(proposal.targets, proposal.needs, regions, free))
   kept = after_trimming(most, proposal, block)
@@ -85,12 +90,14 @@ pub spec fn got_the_most(
 // Whoever finds their whole request gets exactly that. Nobody else is given a scrap of a block, and
 // a partial grant never loses a whole one. Like `is_told_why`, this leaves out what a merge
 // refuses.
-pub spec fn is_whole_or_in_blocks(award: Award, proposal: Proposal, block: ValidBlock) -> Bool {
+pub spec fn is_whole_or_in_blocks(award: Award, proposal: Proposal, block: Int?) -> Bool {
   got = granted(award.grants)
   if award.obtainable == asked_for(proposal) {
     if least_useful(proposal) <= asked_for(proposal) { got == asked_for(proposal) }
+  } else if block is some(length) {
+    got % length == 0 and (award.grants.size == 0 or got <= award.obtainable < got + length)
   } else {
-    got % block == 0 and (award.grants.size == 0 or got <= award.obtainable < got + block)
+    award.grants.size == 0 or got == award.obtainable
   }
 }
 
@@ -185,7 +192,7 @@ pub spec fn has_no_use_for(
   proposal: Proposal,
   regions: [Region],
   room: Int,
-  block: ValidBlock,
+  block: Int?,
 ) -> Bool {
   grants = award.grants
   if grants.size == 0 {
@@ -212,8 +219,9 @@ pub proof fn less_is_no_more_use(
   proposal: Proposal,
   regions: [Region],
   room: Int,
-  block: ValidBlock,
+  block: Int?,
 ) {
+  require is_block_in_range(block)
   require has_no_use_for(before, award, proposal, regions, room, block), is_no_more(after, before)
   claim has_no_use_for(after, award, proposal, regions, room, block)
 
@@ -314,14 +322,14 @@ proof fn short_unless_all_is_found(
   regions: [Region],
   free: [Budget],
   room: Int,
-  block: ValidBlock,
+  block: Int?,
   found: Int,
   kept: Int,
 ) {
   spec targets = proposal.targets
   spec most = most_possible(targets, proposal.needs, regions, free)
 
-  require free.size == regions.size
+  require free.size == regions.size, is_block_in_range(block)
   require found == min(room, most), kept == after_trimming(found, proposal, block)
   require lists_each_cause_in_order(shortages, proposal, regions, free, room, block, found, kept)
 

@@ -133,7 +133,7 @@ spec fn all_got_the_most(decisions: [Decision], semester: Semester, ceilings: [i
         semester.regions,
         free_after(decisions[..turn], semester.regions),
         room_after(decisions[..turn], decision.partner, proposal, ceilings),
-        block_of(semester),
+        semester.block_minutes,
       )
   }
 }
@@ -142,7 +142,7 @@ spec fn all_got_the_most(decisions: [Decision], semester: Semester, ceilings: [i
 spec fn are_all_whole_or_in_blocks(decisions: [Decision], semester: Semester) -> Bool {
   every decision in decisions {
     proposal_of(decision, semester) is some(proposal)
-      and is_whole_or_in_blocks(decision.award, proposal, block_of(semester))
+      and is_whole_or_in_blocks(decision.award, proposal, semester.block_minutes)
   }
 }
 
@@ -156,7 +156,7 @@ spec fn all_list_each_cause(decisions: [Decision], semester: Semester, ceilings:
         semester.regions,
         free_after(decisions[..turn], semester.regions),
         room_after(decisions[..turn], decision.partner, proposal, ceilings),
-        block_of(semester),
+        semester.block_minutes,
         decision.award.obtainable,
         granted(decision.award.grants),
       )
@@ -188,7 +188,7 @@ spec fn is_nothing_wasted(
         proposal,
         semester.regions,
         room_after(decisions[..turn], decision.partner, proposal, ceilings),
-        block_of(semester),
+        semester.block_minutes,
       )
   }
 }
@@ -236,12 +236,6 @@ spec fn are_carried_forward(balances: [Balance], semester: Semester) -> Bool {
 
 spec fn all_minutes(semester: Semester) -> Int {
   semester.regions.sum(region => region.available.total())
-}
-
-// Time is in whole minutes, so a block of 1 trims nothing. No semester is merged with a block
-// that's out of range.
-spec fn block_of(semester: Semester) -> ValidBlock {
-  ValidBlock.of(semester.block_minutes else 1) else 1
 }
 
 spec fn proposal_of(decision: Decision, semester: Semester) -> Proposal? {
@@ -326,6 +320,7 @@ proof fn still_nothing_wasted(
   semester: Semester,
   ceilings: [i128?],
 ) {
+  require are_figures_in_range(semester)
   require is_nothing_wasted(before, decisions, semester, ceilings), is_no_more(after, before)
   claim is_nothing_wasted(after, decisions, semester, ceilings)
 
@@ -337,7 +332,7 @@ proof fn still_nothing_wasted(
         proposal,
         semester.regions,
         room_after(decisions[..turn], decision.partner, proposal, ceilings),
-        block_of(semester),
+        semester.block_minutes,
       )
   } by {
     if proposal_of(decision, semester) is some(proposal) {
@@ -348,7 +343,7 @@ proof fn still_nothing_wasted(
         proposal,
         semester.regions,
         room_after(decisions[..turn], decision.partner, proposal, ceilings),
-        block_of(semester),
+        semester.block_minutes,
       )
     }
   }

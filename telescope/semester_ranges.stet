@@ -25,8 +25,6 @@ pub fn Range.rule(self) -> Text {
 // A carry that a merge has checked, so that a partner's standing and balance can't overflow.
 internal type ValidCarry = Int where -max_carried <= it <= max_carried
 
-internal type ValidBlock = Int where 1 <= it <= max_block
-
 // These check nothing, and are only here so that the callers who use them still build.
 pub type BlockMinutes = Int
 pub type Overshoot = Int

@@ -25,7 +25,7 @@ pub spec fn are_figures_in_range(semester: Semester) -> Bool {
     }
 }
 
-spec fn is_block_in_range(block: Int?) -> Bool {
+internal spec fn is_block_in_range(block: Int?) -> Bool {
   if block is some(minutes) { 1 <= minutes <= 1_440 }
 }
 

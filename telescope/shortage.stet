@@ -6,7 +6,7 @@ part shortage_terms
 
 import ./budget { Budget, Minutes }
 import ./conditions { Conditions }
-import ./semester { Proposal, Region, Target, ValidBlock, asked_for, find_region, least_useful }
+import ./semester { Proposal, Region, Target, asked_for, find_region, least_useful }
 
 // The causes, in the order that a proposal's shortages list them.
 pub type Shortage =
@@ -32,19 +32,20 @@ internal fn find_shortages(
   free: [Budget],
   proposal: Proposal,
   room: Int,
-  block: ValidBlock,
+  block: Int?,
   found: Int,
   kept: Int,
 ) -> List<Shortage> {
   require free.size == regions.size
-  proved require kept == found or kept == found / block * block
+  proved require kept == found
+    or (block is some(length) and length > 0 and kept == found / length * length)
   claim lists_each_cause_in_order(result, proposal, regions, free, room, block, found, kept)
 
   var shortages = sky_shortages(regions, free, proposal)
   wanted = proposal.requested()
   if room < wanted { shortages.push(:ceiling(wanted, room)) }
-  if kept < found and found >= proposal.useful_minimum() {
-    shortages.push(:block(wanted, block, kept))
+  if block is some(length) and kept < found and found >= proposal.useful_minimum() {
+    shortages.push(:block(wanted, length, kept))
   }
 
   shortages

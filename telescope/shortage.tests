@@ -8,7 +8,7 @@ fn shortages_of(asking: Proposal, room: Int? = none) -> List<Shortage> {
   ]
 
   free = regions.map(each => each.available)
-  find_shortages(regions, free, asking, room else asking.requested(), block: 1, found: 0, kept: 0)
+  find_shortages(regions, free, asking, room else asking.requested(), none, found: 0, kept: 0)
 }
 
 test "a proposal that just fits has no shortage" {

@@ -10,7 +10,7 @@ internal spec fn lists_each_cause_in_order(
   regions: [Region],
   free: [Budget],
   room: Int,
-  block: ValidBlock,
+  block: Int?,
   found: Int,
   got: Int,
 ) -> Bool {
@@ -21,10 +21,10 @@ internal spec fn lists_each_cause_in_order(
     match shortage {
       :outside_regions(_) | :exhausted(_) => is_true_of_sky(shortage, proposal, regions, free)
       :ceiling(wanted, told_room) => lacked_room and wanted == asked and told_room == room
-      :block(wanted, told_block, trimmed_to) => lost_to_block
+      :block(wanted, length, trimmed_to) => lost_to_block
         and wanted == asked
-        and told_block == block
-        and trimmed_to == found / block * block
+        and block == length
+        and trimmed_to == found / length * length
     }
   }
 

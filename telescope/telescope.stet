@@ -16,8 +16,8 @@ import ./budget { Budget, Minutes, TotalMinutes, max_semester }
 import ./ceilings { all_ceilings, is_ceiling, room_for }
 import ./conditions { Conditions }
 import ./semester {
-  Partner, Problem, Proposal, Region, Semester, ValidBlock, ValidCarry, are_figures_in_range,
-  asked_for, has_problem, is_valid, least_useful,
+  Partner, Problem, Proposal, Region, Semester, ValidCarry, are_figures_in_range, asked_for,
+  has_problem, is_valid, least_useful,
 }
 import ./shares { is_fair_split, split }
 import ./shortage { lists_each_cause_in_order }
@@ -147,7 +147,7 @@ pub fn merge(semester: Semester) -> Program fails Problem {
     spec before = free
     proposal = partners[partner].proposals[rank]
     room = room_for(proposal.requested(), standings[partner].minutes, ceilings[partner])
-    award = book(regions, edit free, proposal, room, semester.block_minutes else 1)
+    award = book(regions, edit free, proposal, room, semester.block_minutes)
     proof still_nothing_wasted(before, free, decisions, semester, ceilings)
 
     // A partner's minutes can't overflow, since they're a part of the semester's.
