@@ -64,8 +64,7 @@ internal fn book(
   claim granted(result.grants) <= room
   claim is_useful(result.grants, proposal, regions)
   claim took_poorest(result.grants, proposal.needs, free)
-  claim served_in_order(result.grants, proposal)
-  claim served_across_regions(result.grants, proposal, free)
+  claim served_in_order(result.grants, proposal, free)
   claim got_the_most(result, proposal, regions, old free, room, block)
   claim is_whole_or_in_blocks(result, proposal, block)
   claim lists_each_cause_in_order(
@@ -136,8 +135,7 @@ fn draw_targets(
 
   claim total_of(free) + granted(result) == total_of(old free)
   claim took_poorest(result, proposal.needs, free)
-  claim served_in_order(result, proposal)
-  claim served_across_regions(result, proposal, free)
+  claim served_in_order(result, proposal, free)
   claim granted(result) == room or ran_dry(result, proposal, free)
   claim granted(result)
     == min(room, most_possible(proposal.targets, proposal.needs, regions, old free))
@@ -157,8 +155,7 @@ fn draw_targets(
 
     invariant total_of(free) + granted(grants) == total_of(old free)
     invariant took_poorest(grants, proposal.needs, free)
-    invariant served_in_order(grants, proposal)
-    invariant served_across_regions(grants, proposal, free)
+    invariant served_in_order(grants, proposal, free)
     invariant room_left >= 0 and granted(grants) + room_left == room
     invariant room_left == 0 or ran_dry(grants, proposal, free)
     invariant granted(grants)

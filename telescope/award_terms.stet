@@ -126,24 +126,18 @@ pub spec fn took_poorest(grants: [Grant], needs: Conditions, free: [Budget]) -> 
   }
 }
 
-// A target only gets time once every earlier target in its region has all that it asked for.
-pub spec fn served_in_order(grants: [Grant], proposal: Proposal) -> Bool {
-  grants.size <= proposal.targets.size and every later in 0..grants.size {
-    every earlier in 0..later {
-      if grants[later].time.total() > 0 and grants[earlier].region == grants[later].region {
-        grants[earlier].time.total() == proposal.targets[earlier].minutes
-      }
-    }
-  }
-}
-
-// A target only gets time once every earlier one, in any region, has all that it asked for or all
-// that the sky had for it. So the room goes to the earlier targets.
-pub spec fn served_across_regions(grants: [Grant], proposal: Proposal, free: [Budget]) -> Bool {
+// A target only gets time once every earlier one has been served. `free` is the sky after the turn.
+internal spec fn served_in_order(grants: [Grant], proposal: Proposal, free: [Budget]) -> Bool {
   grants.size <= proposal.targets.size and every later in 0..grants.size {
     every earlier in 0..later {
       if grants[later].time.total() > 0 {
-        is_full_or_dry(grants[earlier], proposal.targets[earlier], proposal.needs, free)
+        if grants[earlier].region == grants[later].region {
+          // It isn't enough that the region ran dry, since the later target may have drained it.
+          grants[earlier].time.total() == proposal.targets[earlier].minutes
+        } else {
+          // These two only compete for the room, so the earlier one can only have lacked sky.
+          is_full_or_dry(grants[earlier], proposal.targets[earlier], proposal.needs, free)
+        }
       }
     }
   }

@@ -83,19 +83,11 @@ spec fn all_took_poorest(decisions: [Decision], semester: Semester) -> Bool {
   }
 }
 
-// When a proposal's time ran short in a region, its earlier targets there got it.
+// When a region's time or a partner's room ran short, the proposal's earlier targets got it.
 spec fn all_served_in_order(decisions: [Decision], semester: Semester) -> Bool {
-  every decision in decisions {
-    proposal_of(decision, semester) is some(proposal)
-      and served_in_order(decision.award.grants, proposal)
-  }
-}
-
-// When its partner's room ran short, its earlier targets got that, whatever their regions.
-spec fn all_served_across_regions(decisions: [Decision], semester: Semester) -> Bool {
   every turn, decision in decisions {
     proposal_of(decision, semester) is some(proposal)
-      and served_across_regions(
+      and served_in_order(
         decision.award.grants,
         proposal,
         free_after(decisions[..turn + 1], semester.regions),

@@ -9,8 +9,7 @@ part merge_terms
 
 import ./award {
   Award, book, booked, got_the_most, granted, has_no_use_for, is_no_more, is_told_why, is_useful,
-  is_whole_or_in_blocks, less_is_no_more_use, served_across_regions, served_in_order, took_poorest,
-  total_of,
+  is_whole_or_in_blocks, less_is_no_more_use, served_in_order, took_poorest, total_of,
 }
 import ./budget { Budget, Minutes, TotalMinutes, max_semester }
 import ./ceilings { all_ceilings, is_ceiling, room_for }
@@ -67,7 +66,6 @@ pub fn merge(semester: Semester) -> Program fails Problem {
   claim if succeeds { are_fair_turns(result.decisions, semester.partners) }
   claim if succeeds { all_took_poorest(result.decisions, semester) }
   claim if succeeds { all_served_in_order(result.decisions, semester) }
-  claim if succeeds { all_served_across_regions(result.decisions, semester) }
   claim if succeeds { are_ceilings_right(result.balances, semester) }
   claim if succeeds { are_entitlements_allowed(result.balances) }
   claim if succeeds { are_within_ceilings(result.decisions, ceilings_in(result)) }
@@ -133,7 +131,6 @@ pub fn merge(semester: Semester) -> Program fails Problem {
     invariant are_fair_turns(decisions, partners)
     invariant all_took_poorest(decisions, semester)
     invariant all_served_in_order(decisions, semester)
-    invariant all_served_across_regions(decisions, semester)
     invariant are_within_ceilings(decisions, ceilings)
     invariant all_got_the_most(decisions, semester, ceilings)
     invariant all_list_each_cause(decisions, semester, ceilings)
