@@ -54,45 +54,67 @@ pub fn Decision.proposal(self, semester: Semester) -> read Proposal {
   semester.partners[@partner].proposals[@rank]
 }
 
+// Gives each proposal its turn, and draws up the partners' accounts.
+//
+// Each group of claims holds up the rule above it, in the order of "What's proved" in README.md.
+// merge_terms.stet defines their terms.
 pub fn merge(semester: Semester) -> Program fails Problem {
+  // It always answers. It refuses just the invalid semesters, and names a real fault.
   claim terminates
   claim never panics
   claim succeeds == is_valid(semester)
   claim if fails problem { has_problem(semester, problem) }
+
+  // No region is overbooked, and what's unbooked is exactly the rest.
   claim if succeeds { is_never_overbooked(result.decisions, semester) }
-  claim if succeeds { are_all_useful(result.decisions, semester) }
-  claim if succeeds { are_in_rank_order(result.decisions) }
-  claim if succeeds { are_all_considered(result.decisions, semester.partners) }
-  claim if succeeds { are_fair_turns(result.decisions, semester.partners) }
-  claim if succeeds { all_took_poorest(result.decisions, semester) }
-  claim if succeeds { all_served_in_order(result.decisions, semester) }
-  claim if succeeds { are_ceilings_right(result.balances, semester) }
-  claim if succeeds { are_entitlements_allowed(result.balances) }
-  claim if succeeds { are_within_ceilings(result.decisions, ceilings_in(result)) }
-  claim if succeeds {
-    all_got_the_most(result.decisions, semester, ceilings_in(result))
-  }
-
-  claim if succeeds {
-    all_list_each_cause(result.decisions, semester, ceilings_in(result))
-  }
-
-  claim if succeeds { are_all_whole_or_in_blocks(result.decisions, semester) }
-  claim if succeeds { are_all_told_why(result.decisions, semester) }
-  claim if succeeds {
-    is_nothing_wasted(result.unbooked, result.decisions, semester, ceilings_in(result))
-  }
-
   claim if succeeds {
     is_the_rest(result.unbooked, result.decisions, semester.regions)
   }
 
+  // The poorest conditions that will do are used first.
+  claim if succeeds { all_took_poorest(result.decisions, semester) }
+
+  // Each proposal has one turn, in its partner's order, and the least filled partner goes next.
+  claim if succeeds { are_in_rank_order(result.decisions) }
+  claim if succeeds { are_all_considered(result.decisions, semester.partners) }
+  claim if succeeds { are_fair_turns(result.decisions, semester.partners) }
+
+  // A ceiling follows its formula, is never below the entitlement, and is never passed.
+  claim if succeeds { are_ceilings_right(result.balances, semester) }
+  claim if succeeds { are_entitlements_allowed(result.balances) }
+  claim if succeeds { are_within_ceilings(result.decisions, ceilings_in(result)) }
+
+  // A proposal gets its minimum or nothing, and only time that its targets can use.
+  claim if succeeds { are_all_useful(result.decisions, semester) }
+
+  // It gets all that the sky, the room and the blocks allow.
+  claim if succeeds {
+    all_got_the_most(result.decisions, semester, ceilings_in(result))
+  }
+
+  // Blocks never cut a whole request or leave a scrap, and no time stands idle that would help.
+  claim if succeeds { are_all_whole_or_in_blocks(result.decisions, semester) }
+  claim if succeeds {
+    is_nothing_wasted(result.unbooked, result.decisions, semester, ceilings_in(result))
+  }
+
+  // Its targets are served in their listed order.
+  claim if succeeds { all_served_in_order(result.decisions, semester) }
+
+  // It has shortages exactly when it went without, and they list each cause, in order.
+  claim if succeeds { are_all_told_why(result.decisions, semester) }
+  claim if succeeds {
+    all_list_each_cause(result.decisions, semester, ceilings_in(result))
+  }
+
+  // A partner is charged what it got and entitled to its share, and no minute goes missing.
+  claim if succeeds { are_entitled_by_share(result.balances, semester) }
+  claim if succeeds { is_no_minute_lost(result, semester) }
   claim if succeeds {
     do_balances_add_up(result.balances, result.decisions, semester)
   }
 
-  claim if succeeds { are_entitled_by_share(result.balances, semester) }
-  claim if succeeds { is_no_minute_lost(result, semester) }
+  // The carry forwards divide the booked time by share, and add up to 0.
   claim if succeeds { are_carried_forward(result.balances, semester) }
   claim if succeeds { result.balances.sum(balance => balance.carry_forward) == 0 }
 
@@ -126,17 +148,19 @@ pub fn merge(semester: Semester) -> Program fails Problem {
     }
 
     invariant standings.sum(standing => standing.minutes) + total_of(free) == all_minutes(semester)
-    invariant are_all_useful(decisions, semester)
+
+    // The rules hold of the turns so far, in the order of the claims above.
+    invariant all_took_poorest(decisions, semester)
     invariant are_in_rank_order(decisions)
     invariant are_fair_turns(decisions, partners)
-    invariant all_took_poorest(decisions, semester)
-    invariant all_served_in_order(decisions, semester)
     invariant are_within_ceilings(decisions, ceilings)
+    invariant are_all_useful(decisions, semester)
     invariant all_got_the_most(decisions, semester, ceilings)
-    invariant all_list_each_cause(decisions, semester, ceilings)
     invariant are_all_whole_or_in_blocks(decisions, semester)
-    invariant are_all_told_why(decisions, semester)
     invariant is_nothing_wasted(free, decisions, semester, ceilings)
+    invariant all_served_in_order(decisions, semester)
+    invariant are_all_told_why(decisions, semester)
+    invariant all_list_each_cause(decisions, semester, ceilings)
 
     partner = next_partner(standings) else break
     rank = partners[partner].proposals.size - standings[partner].waiting
@@ -159,6 +183,9 @@ pub fn merge(semester: Semester) -> Program fails Problem {
   }
 
   balances = settle(semester, standings, entitled, ceilings)
+
+  // `do_balances_add_up` needs the entitlements' total, and `settle` only claims each one. Without
+  // this step, the prover doesn't reliably get from one to the other.
   prove balances.sum(balance => balance.entitled) == entitled.sum()
   Program { decisions, balances, unbooked: free }
 }
