@@ -23,7 +23,7 @@ test "nothing is trimmed if the block is left out, null or 1" {
   ]
 }
 
-test "a ceiling's cut is trimmed too, and the trimmed minutes stay in the partner's room" {
+test "a ceiling's cut is trimmed, and the trimmed minutes stay in the partner's room" {
   asks = [ask("A-1", "8", minimum: "2"), ask("A-2", "0.25")]
   program = merged(sky("10", [partner("A", asks), partner("B", [])], overshoot: "15", block: "30"))
   expect program.turns() == [
@@ -134,7 +134,7 @@ test "a proposal that finds its minimum, and is trimmed under it, is told of the
   expect program.idle() == 719
 }
 
-test "one that didn't find its minimum, or found whole blocks, is only told of the sky" {
+test "a proposal that didn't find its minimum, or found whole blocks, isn't told of the block" {
   expect merged(twelve_hours("11.99", minimum: "")).turns()
     == ["A-1 rejected, found 719, got 0 (sky: 720 wanted, 719 left)"]
   expect merged(twelve_hours("11.5", minimum: "6")).turns()
@@ -157,7 +157,7 @@ const half_outside = `
   }
   `
 
-test "one that a stray target gets trimmed to nothing is told of both" {
+test "a proposal that's cut by a stray target, and trimmed to nothing, is told of both" {
   expect merged(half_outside).turns() == [
     "A-1 rejected, found 25, got 0 (T2: 1 wanted, 0 left) (block of 30: 26 wanted, trimmed to 0)",
   ]

@@ -7,12 +7,12 @@ import ./input
 import ./output
 
 // The parts of the output that these tests read.
-pub data Merged is Json { decisions: List<Turn>, balances: List<Account>, unbooked: List<Place> }
-pub data Place { time: List<Amount> }
+pub data Merged is Json { decisions: List<Turn>, balances: List<Balance>, unbooked: List<Unbooked> }
+pub data Unbooked { time: List<Amount> }
 pub data Amount { moon: Text, seeing: Text, minutes: Int }
 pub data Booking { target: Text, time: List<Amount> }
 
-pub data Lack {
+pub data Shortage {
   region: Text?,
   target: Text?,
   wanted_minutes: Int,
@@ -22,7 +22,7 @@ pub data Lack {
   left: List<Amount>,
 }
 
-pub data Account {
+pub data Balance {
   entitled_minutes: Int,
   ceiling_minutes: Int?,
   balance_minutes: Int,
@@ -35,7 +35,7 @@ pub data Turn {
   found_minutes: Int,
   accepted_minutes: Int,
   bookings: List<Booking>,
-  shortages: List<Lack>,
+  shortages: List<Shortage>,
 }
 
 pub fn merged(source: Str) -> Merged {
@@ -45,7 +45,7 @@ pub fn merged(source: Str) -> Merged {
 
 fn total(time: [Amount]) -> Int { time.sum(amount => amount.minutes) }
 
-fn Lack.text(self) -> Text {
+fn Shortage.text(self) -> Text {
   if @room_minutes is some(room) { return "ceiling: {@wanted_minutes} wanted, room {room}" }
   if @block_minutes is some(block) and @trimmed_to_minutes is some(trimmed_to) {
     return "block of {block}: {@wanted_minutes} wanted, trimmed to {trimmed_to}"
@@ -62,8 +62,8 @@ pub fn Turn.booked(self) -> List<Text> {
 
 pub fn Merged.turns(self) -> List<Text> {
   @decisions.map(turn => {
-    lacks = turn.shortages.map(lack => " ({lack.text()})").join("")
-    "{turn.proposal} {turn.verdict}, found {turn.found_minutes}, got {turn.accepted_minutes}{lacks}"
+    why = turn.shortages.map(shortage => " ({shortage.text()})").join("")
+    "{turn.proposal} {turn.verdict}, found {turn.found_minutes}, got {turn.accepted_minutes}{why}"
   })
 }
 

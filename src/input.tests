@@ -94,7 +94,7 @@ test "any share of six places keeps its exact value, however it's written" (unit
 // These have at most 15 digits, which a float can hold.
 type Billionths = Int where 1_000_000 <= it < 1_000_000_000_000_000
 
-test "any longer one from 0.001 is read as the nearest millionth, halves up" (drawn: Billionths) {
+test "any long share from 0.001 is read as the nearest millionth, halves up" (drawn: Billionths) {
   half = drawn / 1_000 * 1_000 + 500
   billionths = each(drawn, half - 1, half, half + 1)
   plain = "{billionths / 1_000_000_000}.{(billionths % 1_000_000_000).zero_pad(9)}"
@@ -103,7 +103,7 @@ test "any longer one from 0.001 is read as the nearest millionth, halves up" (dr
 
 type Count = Int where 1 <= it <= 100_000
 
-test "so is any percentage that a script works out" (part: Count, whole: Count) {
+test "any percentage from a script is read as the nearest millionth" (part: Count, whole: Count) {
   units = share_of("{F64(100 * part) / F64(whole)}").units
   expect units == (200_000_000 * part + whole) / (2 * whole)
 }

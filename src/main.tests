@@ -17,7 +17,7 @@ test "the example gives its report, from a file or from standard input" with sce
   })
 }
 
-test "the example's carry forwards go into the next, as README.md shows" with scenarios {
+test "the first example's carry forwards go into the second, as README.md shows" with scenarios {
   with_tool(() => {
     first = input.read_semester(example)
     expect telescope.merge(first).balances.map(balance => balance.carry_forward)
@@ -34,7 +34,7 @@ test "the example's carry forwards go into the next, as README.md shows" with sc
   })
 }
 
-test "blocks trim the next semester's cut, as README.md shows" with scenarios {
+test "blocks trim the second example's partial grant, as README.md shows" with scenarios {
   with_tool(() => {
     in_blocks = next_example.replace(`"regions"`, `"block_minutes": 50, "regions"`)
     tables = run_command("", input: in_blocks).stdout
@@ -51,7 +51,7 @@ test "blocks trim the next semester's cut, as README.md shows" with scenarios {
   })
 }
 
-test "blocks of 30 take nothing from that cut" with scenarios {
+test "blocks that divide a partial grant exactly don't change the report" with scenarios {
   with_tool(() => {
     in_blocks = next_example.replace(`"regions"`, `"block_minutes": 30, "regions"`)
     expect run_command("", input: in_blocks) == run_command("", input: next_example)

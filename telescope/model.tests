@@ -260,7 +260,7 @@ test "a merge matches the model" (heaps: List<(Minute, Count)>, members: List<Me
   compare(heaps, members.map(member => Member { ..member, lent: 0, overshoot: none }), none)
 }
 
-test "so does one with carries and ceilings" (
+test "a merge with carries and ceilings matches the model" (
   heaps: List<(Minute, Count)>,
   members: List<Member>,
   overshoot: Percent?,
@@ -268,7 +268,7 @@ test "so does one with carries and ceilings" (
   compare(heaps, members, overshoot)
 }
 
-test "so does one with blocks" (
+test "a merge with blocks matches the model" (
   heaps: List<(Minute, Count)>,
   members: List<Member>,
   overshoot: Percent?,

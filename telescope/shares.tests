@@ -11,7 +11,7 @@ test "any split matches std's" (minutes: Size, first: Share, more: List<Share>) 
   expect split(minutes, shares) == split_by_std(minutes, shares)
 }
 
-test "so does one with many ties" (minutes: u8, first: Few, more: List<Few>) {
+test "a split with many ties matches std's" (minutes: u8, first: Few, more: List<Few>) {
   shares: List<Share> = ([first] + more).map(weight => Share(semester.Weight(weight)))
   expect split(minutes, shares) == split_by_std(minutes, shares)
 }
