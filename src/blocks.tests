@@ -43,38 +43,12 @@ test "neither a whole request nor a cut that's already whole blocks is trimmed" 
   ]
 }
 
-// The hours are JSON objects, and the block is 30.
-fn east_and_west(east_hours: Str, west_hours: Str, partners: [Text]) -> Text {
-  `
-    {
-      "block_minutes": 30,
-      "regions": [
-        {"name": "east", "ra_to": 180, "hours": EAST},
-        {"name": "west", "ra_from": 180, "hours": WEST}
-      ],
-      "partners": [PARTNERS]
-    }
-    `
-    .replace("EAST", east_hours)
-    .replace("WEST", west_hours)
-    .replace("PARTNERS", partners.join(", "))
-}
-
-const wide = `
-  {"name": "A-1", "moon": "bright", "seeing": "poor", "minimum_hours": 1, "targets": [
-    {"name": "E1", "ra": 90, "dec": 0, "hours": 2},
-    {"name": "W1", "ra": 270, "dec": 0, "hours": 1}
-  ]}
-  `
-
 test "targets are served in order, poorest first, until the trimmed total is used up" {
-  program = merged(
-    east_and_west(
-      `{"bright": {"poor": 1}, "dark": {"steady": 0.75}}`,
-      `{"bright": {"poor": 0.2}}`,
-      [partner("A", [wide]), partner("B", [])],
-    )
-  )
+  east = region("east", [(:bright_poor, "1"), (:dark_steady, "0.75")], ra_to: "180")
+  west = region("west", [(:bright_poor, "0.2")], ra_from: "180")
+  targets = [target("E1", "2", ra: "90"), target("W1", "1", ra: "270")]
+  wide = proposal("A-1", targets, minimum: "1", needs: :bright_poor)
+  program = merged(semester_of([east, west], [partner("A", [wide]), partner("B", [])], block: "30"))
   expect program.turns() == [
     "A-1 partial, found 117, got 90 (east: 120 wanted, 105 left) (west: 60 wanted, 12 left)"
       + " (block of 30: 180 wanted, trimmed to 90)",
@@ -87,10 +61,13 @@ test "targets are served in order, poorest first, until the trimmed total is use
 }
 
 test "trimmed minutes don't count against a partner's turn" {
-  program = merged(east_and_west(`{"dark": {"steady": 1.7}}`, `{"dark": {"steady": 2.6}}`, [
+  east = region("east", [(:dark_steady, "1.7")], ra_to: "180")
+  west = region("west", [(:dark_steady, "2.6")], ra_from: "180")
+  partners = [
     partner("A", [ask("A-1", "2", minimum: "1", ra: "90"), ask("A-2", "1", ra: "270")]),
     partner("B", [ask("B-1", "1.6", ra: "270"), ask("B-2", "1", ra: "270")]),
-  ]))
+  ]
+  program = merged(semester_of([east, west], partners, block: "30"))
   expect program.turns() == [
     "A-1 partial, found 102, got 90 (east: 120 wanted, 102 left)"
       + " (block of 30: 120 wanted, trimmed to 90)",
@@ -141,24 +118,11 @@ test "a proposal that didn't find its minimum, or found whole blocks, isn't told
     == ["A-1 partial, found 690, got 690 (sky: 720 wanted, 690 left)"]
 }
 
-const half_outside = `
-  {
-    "block_minutes": 30,
-    "regions": [{"name": "north", "dec_from": 0, "hours": {"dark": {"steady": 100}}}],
-    "partners": [
-      {"name": "A", "share": 1, "proposals": [
-        {"name": "A-1", "moon": "dark", "seeing": "steady", "minimum_hours": 0, "targets": [
-          {"name": "T1", "ra": 0, "dec": 45, "hours": 0.4166667},
-          {"name": "T2", "ra": 0, "dec": -45, "hours": 0.0166667}
-        ]}
-      ]},
-      {"name": "B", "share": 1, "proposals": []}
-    ]
-  }
-  `
-
 test "a proposal that's cut by a stray target, and trimmed to nothing, is told of both" {
-  expect merged(half_outside).turns() == [
+  north = region("north", [(:dark_steady, "100")], dec_from: "0")
+  targets = [target("T1", "0.4166667", dec: "45"), target("T2", "0.0166667", dec: "-45")]
+  partners = [partner("A", [proposal("A-1", targets, minimum: "0")]), partner("B", [])]
+  expect merged(semester_of([north], partners, block: "30")).turns() == [
     "A-1 rejected, found 25, got 0 (T2: 1 wanted, 0 left) (block of 30: 26 wanted, trimmed to 0)",
   ]
 }

@@ -1,6 +1,6 @@
 // Applies ceilings and carries, from a semester's JSON to the JSON that's written for it.
 import telescope/semester { Problem }
-import ./cases { ask, merged, partner, sky }
+import ./cases { ask, merged, partner, proposal, region, semester_of, sky, target }
 
 fn large_and_small() -> List<Text> {
   [partner("A", [ask("A-1", "8", minimum: "2")]), partner("B", [ask("B-1", "4")])]
@@ -52,28 +52,13 @@ test "a smaller proposal may fit after a larger one, and one with no room is rej
   expect program.idle() == 300 and program.forwards() == [-150, 150]
 }
 
-const two_regions = `
-  {
-    "overshoot_percent": 0,
-    "regions": [
-      {"name": "east", "ra_to": 180, "hours": {"bright": {"poor": 1}, "dark": {"steady": 5}}},
-      {"name": "west", "ra_from": 180, "hours": {"bright": {"poor": 1}}}
-    ],
-    "partners": [
-      {"name": "A", "share": 1, "proposals": [
-        {"name": "A-1", "moon": "bright", "seeing": "poor", "minimum_hours": 1, "targets": [
-          {"name": "E1", "ra": 90, "dec": 0, "hours": 2},
-          {"name": "W1", "ra": 270, "dec": 0, "hours": 2},
-          {"name": "E2", "ra": 90, "dec": 0, "hours": 2}
-        ]}
-      ]},
-      {"name": "B", "share": 1, "proposals": []}
-    ]
-  }
-  `
-
 test "targets are served in order across regions, poorest first, until the room is used up" {
-  program = merged(two_regions)
+  east = region("east", [(:bright_poor, "1"), (:dark_steady, "5")], ra_to: "180")
+  west = region("west", [(:bright_poor, "1")], ra_from: "180")
+  targets = [target("E1", "2", ra: "90"), target("W1", "2", ra: "270"), target("E2", "2", ra: "90")]
+  wide = proposal("A-1", targets, minimum: "1", needs: :bright_poor)
+  partners = [partner("A", [wide]), partner("B", [])]
+  program = merged(semester_of([east, west], partners, overshoot: "0"))
   expect program.ceilings() == [210, 210]
   expect program.turns() == [
     "A-1 partial, found 210, got 210 (west: 120 wanted, 60 left) (ceiling: 360 wanted, room 210)",

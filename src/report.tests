@@ -1,25 +1,28 @@
+import ./cases { partner, proposal, region, semester_of, target }
 import ./input
 
 // One proposal overdraws its partner's share, and still has a target that's cut, one outside every
 // region, and one in a region with nothing that it can use.
-const source = `
-  {
-    "regions": [
-      {"name": "east", "ra_to": 120, "hours": {"dark": {"steady": 2}}},
-      {"name": "west", "ra_from": 240, "hours": {"gray": {"poor": 1}}}
-    ],
-    "partners": [
-      {"name": "A", "share": 1, "proposals": [
-        {"name": "wide", "moon": "dark", "seeing": "average", "minimum_hours": 1, "targets": [
-          {"name": "M31", "ra": 10.68, "dec": 41.27, "hours": 2.5},
-          {"name": "M87", "ra": 187.71, "dec": 12.39, "hours": 0.5},
-          {"name": "M13", "ra": 250.42, "dec": 36.46, "hours": 1}
-        ]}
-      ]},
-      {"name": "B", "share": 1, "proposals": []}
-    ]
-  }
-  `
+fn tables(debt: Int = 0, overshoot: Str = "") -> Text {
+  east = region("east", [(:dark_steady, "2")], ra_to: "120")
+  west = region("west", [(:gray_poor, "1")], ra_from: "240")
+  targets = [
+    target("M31", "2.5", ra: "10.68", dec: "41.27"),
+    target("M87", "0.5", ra: "187.71", dec: "12.39"),
+    target("M13", "1", ra: "250.42", dec: "36.46"),
+  ]
+  wide = proposal("wide", targets, minimum: "1", needs: :dark_average)
+  read = input.read_semester(
+    semester_of(
+      [east, west],
+      [
+        partner("A", [wide], carried: "{-debt}", overshoot: overshoot),
+        partner("B", [], carried: "{debt}"),
+      ],
+    )
+  )
+  write(read, telescope.merge(read))
+}
 
 const expected = `
   Turns
@@ -50,8 +53,7 @@ const expected = `
   `
 
 test "the tables show what went without, and a partner that's over its share" {
-  read = input.read_semester(source)
-  expect write(read, telescope.merge(read)) == expected + "\n"
+  expect tables() == expected + "\n"
 }
 
 const held_to_ceiling = `
@@ -69,10 +71,5 @@ const held_to_ceiling = `
   `
 
 test "the tables show what was carried, and tell a ceiling from a region" {
-  read = input.read_semester(
-    source
-      .replace(`"A",`, `"A", "carried_minutes": -10, "overshoot_percent": 15,`)
-      .replace(`"B",`, `"B", "carried_minutes": 10,`)
-  )
-  expect write(read, telescope.merge(read)).contains(held_to_ceiling)
+  expect tables(debt: 10, overshoot: "15").contains(held_to_ceiling)
 }
