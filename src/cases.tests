@@ -32,6 +32,8 @@ pub data Balance {
 pub data Turn {
   proposal: Text,
   verdict: Text,
+  requested_minutes: Int,
+  minimum_minutes: Int,
   found_minutes: Int,
   accepted_minutes: Int,
   bookings: List<Booking>,
@@ -59,6 +61,8 @@ pub fn Turn.booked(self) -> List<Text> {
     booking => booking.time.map(time => "{booking.target} {time.minutes} {time.moon}/{time.seeing}")
   )
 }
+
+pub fn Turn.minutes_by_target(self) -> List<Int> { @bookings.map(booking => total(booking.time)) }
 
 pub fn Merged.turns(self) -> List<Text> {
   @decisions.map(turn => {

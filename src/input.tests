@@ -1,5 +1,6 @@
 import telescope
 
+// These tests misspell and damage the JSON itself, which the builders in cases.tests can't do.
 const sample = `
   {
     "regions": [{

@@ -101,7 +101,7 @@ test "a wrong semester exits with 1, and a missing one with 2" with scenarios {
 test "a share that can't be rounded exits with 1, and gives its place" with scenarios {
   with_tool(() => {
     share = each("0.0009999", "-33.333333333333336")
-    expect run_command("", input: example.replace(`"share": 40`, `"share": ` + share))
+    expect run_command("", input: sky("10", [partner("A", []), partner("B", [], share)]))
       == failure(1, `"partners[1].share": must have at most 6 digits after the point`)
   })
 }
@@ -139,10 +139,8 @@ test "a reader that goes away ends the tool with 141" with scenarios {
   })
 }
 
-fn with_carries(canada: Str, chile: Str) -> Text {
-  example
-    .replace(`"share": 60`, `"share": 60, "carried_minutes": ` + canada)
-    .replace(`"share": 40`, `"share": 40, "carried_minutes": ` + chile)
+fn with_carries(of_a: Str, of_b: Str) -> Text {
+  sky("10", [partner("A", [], carried: of_a), partner("B", [], carried: of_b)])
 }
 
 test "carries that don't add up to 0, aren't whole or are out of range exit with 1" with scenarios {
@@ -163,10 +161,10 @@ test "a wrong overshoot exits with 1, for the semester or for a partner" with sc
       ("2.5", "must be a whole number"),
       ("1001", "must be from 0 to 1,000 percent"),
     )
-    member = "\"overshoot_percent\": {percent}, "
-    expect run_command("", input: example.replace(`"regions"`, member + `"regions"`))
+    expect run_command("", input: sky("10", [], overshoot: percent))
       == failure(1, "\"overshoot_percent\": {reason}")
-    expect run_command("", input: example.replace(`"share": 40`, member + `"share": 40`))
+    partners = [partner("A", []), partner("B", [], overshoot: percent)]
+    expect run_command("", input: sky("10", partners))
       == failure(1, "\"partners[1].overshoot_percent\": {reason}")
   })
 }
@@ -179,8 +177,7 @@ test "a wrong block exits with 1" with scenarios {
       ("7.5", "must be a whole number"),
       ("1441", "must be from 1 to 1,440 minutes"),
     )
-    member = "\"block_minutes\": {minutes}, "
-    expect run_command("", input: example.replace(`"regions"`, member + `"regions"`))
+    expect run_command("", input: sky("10", [], block: minutes))
       == failure(1, "\"block_minutes\": {reason}")
   })
 }
