@@ -3,9 +3,10 @@ import json { Json }
 import telescope/budget { Budget, max_items }
 import telescope/conditions { Conditions, Moon, Seeing }
 import telescope/hours { Hours, minutes_down, minutes_up }
-import telescope/semester { Partner, Proposal, Region, Semester, Share, Target, Weight }
+import telescope/semester { Partner, Proposal, Region, Semester, Share, Target }
 import telescope/sky { Area, Declination, Position, RightAscension }
 import ./figures { BlockEntry, CarriedEntry, OvershootEntry }
+import ./shares { read_share }
 
 data SemesterEntry is Json {
   overshoot_percent: OvershootEntry?,
@@ -33,7 +34,7 @@ data BySeeing { poor: Hours = 0.0, average: Hours = 0.0, steady: Hours = 0.0 }
 
 data PartnerEntry {
   name: Text,
-  share: json.RawJson,  // A Share would refuse a long number, and an F64 would change a large one.
+  share: json.RawJson,  // It isn't checked until `to_partners` reads it.
   carried_minutes: CarriedEntry = 0,
   overshoot_percent: OvershootEntry?,
   proposals: List<ProposalEntry>,
@@ -54,10 +55,7 @@ pub fn read_semester(source: [u8]) -> Semester fails json.Error {
   entry = json.decode_strict<SemesterEntry>(source)
   Semester {
     regions: entry.regions.map(to_region),
-    partners: List.filled_by(
-      entry.partners.size,
-      index => to_partner(entry.partners[index], index),
-    ),
+    partners: to_partners(entry.partners),
     overshoot_percent: entry.overshoot_percent.map(percent => Int(percent)),
     block_minutes: entry.block_minutes.map(minutes => Int(minutes)),
   }
@@ -86,37 +84,28 @@ fn ByMoon.at(self, wanted: Conditions) -> Hours {
   }
 }
 
-fn to_partner(entry: PartnerEntry, index: Int) -> Partner {
+// The shares are only read here, once every other field in the file has been checked. So if a file
+// has a wrong share and another wrong field, it's the other that's reported.
+fn to_partners(entries: [PartnerEntry]) -> List<Partner> fails json.Error {
+  List.filled_by(entries.size, index => {
+    share = read_share(entries[index].share) catch e { fail placed(e, "partners[{index}].share") }
+    to_partner(entries[index], share)
+  })
+}
+
+// A value that's read by itself doesn't know where it was in the file, so its error has to be told.
+fn placed(error: json.Error, place: LogLine) -> json.Error {
+  json.Error { path: "{place}", reason: error.reason }.with_logged_path(place)
+}
+
+fn to_partner(entry: PartnerEntry, share: Share) -> Partner {
   Partner {
     name: entry.name,
-    share: to_share(entry.share, "partners[{index}].share"),
+    share,
     proposals: entry.proposals.map(to_proposal),
     carried_minutes: Int(entry.carried_minutes),
     overshoot_percent: entry.overshoot_percent.map(percent => Int(percent)),
   }
-}
-
-// Only a share that can't be read exactly is rounded. If it can't be rounded either, it's refused.
-fn to_share(written: json.RawJson, place: LogLine) -> Share {
-  written.decode<Share>() catch e {
-    rounded_share(written.text())
-      else fail json.Error { path: "{place}", reason: e.reason }.with_logged_path(place)
-  }
-}
-
-// Rounding could distort a share under the first of these, and would take one from the second on
-// past the largest. They aren't floats, which can't tell the largest share from one just above it.
-const least_rounded = json.Number.of("0.001") else panic("it's a number")
-const too_large = json.Number.of("9223372036854.7758075") else panic("it's a number")
-
-// Reads a share with over six decimal places, such as a script's 33.333333333333336, to the nearest
-// millionth. Like any other share, it may be in quotes if it has no exponent.
-fn rounded_share(written: Str) -> Share? {
-  digits = json.unquote(written) else written
-  if digits != written and digits.lower_ascii().has('e') { return none }
-  number = try json.Number.of(digits)
-  if (try number.compare(least_rounded)) < 0 or (try number.compare(too_large)) >= 0 { return none }
-  Share.of(try Weight.from_float(try number.float(), :half_up))
 }
 
 fn to_proposal(entry: ProposalEntry) -> Proposal {

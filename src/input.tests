@@ -80,51 +80,3 @@ test "damaged input is refused or merged, and never panics" (position: u16, new_
   if new_byte is some(byte) { source[index] = byte } else { source.truncate(index) }
   _ = telescope.merge(read_semester(source)) catch _ { return }
 }
-
-fn share_of(written: Str) -> Share {
-  read_semester(sample.replace("62.5", written)).partners[0].share
-}
-
-type Positive = Int where it > 0
-
-test "any share of six places keeps its exact value, however it's written" (units: Positive) {
-  share = Weight.units(each(units, 1, Int.max_value()))
-  expect share_of(each("{share}", "{share}000", "{share.units}e-6", "\"{share}\"")) == share
-}
-
-// These have at most 15 digits, which a float can hold.
-type Billionths = Int where 1_000_000 <= it < 1_000_000_000_000_000
-
-test "any long share from 0.001 is read as the nearest millionth, halves up" (drawn: Billionths) {
-  half = drawn / 1_000 * 1_000 + 500
-  billionths = each(drawn, half - 1, half, half + 1)
-  plain = "{billionths / 1_000_000_000}.{(billionths % 1_000_000_000).zero_pad(9)}"
-  expect share_of(each(plain, "{billionths}e-9", "\"{plain}\"")).units == (billionths + 500) / 1_000
-}
-
-type Count = Int where 1 <= it <= 100_000
-
-test "any percentage from a script is read as the nearest millionth" (part: Count, whole: Count) {
-  units = share_of("{F64(100 * part) / F64(whole)}").units
-  expect units == (200_000_000 * part + whole) / (2 * whole)
-}
-
-test "a long share is refused if it's under 0.001, though one of six places isn't" {
-  wrong = each("0.0009999", "9.999e-4", `"0.0009999"`, "0.0000005", "-33.333333333333336")
-  expect refused("62.5", wrong) == "partners[0].share"
-  expect share_of("0.000999") == 0.000999 and share_of("0.0010000001") == 0.001
-}
-
-test "rounding doesn't let in a share that's too large, or isn't a number" {
-  wrong = each(
-    "9223372036854.775808",
-    "9223372036854.7758075",
-    "1e99999999999999999999",
-    `"1e2"`,
-    `"NaN"`,
-    "null",
-    "[1]",
-  )
-  expect refused("62.5", wrong) == "partners[0].share"
-  expect share_of("9223372036854.7758074") >= 9_223_372_036_854.775
-}
