@@ -14,6 +14,7 @@ from collections import Counter
 from fractions import Fraction
 
 PROPOSALS = int(sys.argv[1]) if len(sys.argv) > 1 else 20_000
+GRID = 15  # Each region is a square of this many degrees.
 MOONS = ["bright", "gray", "dark"]
 SEEINGS = ["poor", "average", "steady"]
 ORDER = [
@@ -36,14 +37,15 @@ def figure(hours):
     return abs(round(hours * 60) / 60 + rng.uniform(-2, 2) / 3_600_000)
 
 
+# The regions cover the sky, and make_region names each for its corner.
 def region_of(target):
-    return f"{int(target['ra'] // 15) * 15},{int(target['dec'] // 15) * 15}"
+    return f"{int(target['ra'] // GRID) * GRID},{int(target['dec'] // GRID) * GRID}"
 
 
 def make_region(ra, dec):
     most = PROPOSALS / 500
     hours = {moon: {seeing: figure(rng.uniform(0, most)) for seeing in SEEINGS} for moon in MOONS}
-    edges = {"ra_from": ra, "ra_to": ra + 15, "dec_from": dec, "dec_to": dec + 15}
+    edges = {"ra_from": ra, "ra_to": ra + GRID, "dec_from": dec, "dec_to": dec + GRID}
     return {"name": f"{ra},{dec}", **edges, "hours": hours}
 
 
@@ -58,13 +60,25 @@ def make_proposal(name):
             "minimum_hours": minimum, "targets": targets}
 
 
-regions = [make_region(ra, dec) for ra in range(0, 360, 15) for dec in range(-90, 90, 15)]
-partners = {
-    f"P{p}": {"name": f"P{p}", "share": rng.randint(1, 40),
-              "proposals": [make_proposal(f"P{p}-{rank}") for rank in range(PROPOSALS // 20)]}
-    for p in range(20)
-}
-shares = {name: partner["share"] for name, partner in partners.items()}
+def make_partner(name):
+    return {"name": name, "share": rng.randint(1, 40),
+            "proposals": [make_proposal(f"{name}-{rank}") for rank in range(PROPOSALS // 20)]}
+
+
+def make_semester():
+    regions = [make_region(ra, dec) for ra in range(0, 360, GRID) for dec in range(-90, 90, GRID)]
+    return {"regions": regions, "partners": [make_partner(f"P{index}") for index in range(20)]}
+
+
+# Returns a new semester that carries these balances forward, and has an overshoot. Every third
+# partner has its own.
+def with_carries_and_ceilings(semester, balances):
+    partners = []
+    for index, partner in enumerate(semester["partners"]):
+        carried = {"carried_minutes": balances[index]["carry_forward_minutes"]}
+        own_overshoot = {"overshoot_percent": index * index} if index % 3 == 0 else {}
+        partners.append({**partner, **carried, **own_overshoot})
+    return {**semester, "partners": partners, "overshoot_percent": 5}
 
 
 def run(semester):
@@ -76,10 +90,11 @@ def run(semester):
     return json.loads(subprocess.check_output(command + ["--json"]))
 
 
-def divide(count):
+# Odd minutes go to the largest remainders, and between equal ones to the first listed.
+def divide(count, shares):
     exact = {name: Fraction(count * share, sum(shares.values())) for name, share in shares.items()}
-    parts = {name: math.floor(exact[name]) for name in partners}
-    by_loss = sorted(partners, key=lambda name: parts[name] - exact[name])
+    parts = {name: math.floor(exact[name]) for name in shares}
+    by_loss = sorted(shares, key=lambda name: parts[name] - exact[name])
     for name in by_loss[:count - sum(parts.values())]:
         parts[name] += 1
     return parts
@@ -148,13 +163,16 @@ def decide(partner, proposal, free, room, block):
     }
 
 
-def check(semester):
-    program = run(semester)
+# Works out the whole program from the semester alone, and compares every field with the command's.
+def check(semester, program):
+    regions = semester["regions"]
+    partners = {partner["name"]: partner for partner in semester["partners"]}
+    shares = {name: partner["share"] for name, partner in partners.items()}
     free = {
         (region["name"], moon, seeing): math.floor(minutes(region["hours"][moon][seeing]))
         for region in regions for moon in MOONS for seeing in SEEINGS
     }
-    entitled = divide(sum(free.values()))
+    entitled = divide(sum(free.values()), shares)
     waiting = {name: partner["proposals"][::-1] for name, partner in partners.items()}
     carried = {name: partner.get("carried_minutes", 0) for name, partner in partners.items()}
     got, ceilings = dict.fromkeys(partners, 0), {}
@@ -177,7 +195,7 @@ def check(semester):
     assert all(got[name] <= ceiling for name, ceiling in ceilings.items())
     assert {each["verdict"] for each in program["decisions"]} == {"accepted", "partial", "rejected"}
 
-    earned = divide(sum(got.values()))
+    earned = divide(sum(got.values()), shares)
     assert program["balances"] == [
         {"partner": name, "entitled_minutes": entitled[name], "carried_minutes": carried[name],
          **({"ceiling_minutes": ceilings[name]} if name in ceilings else {}),
@@ -192,26 +210,30 @@ def check(semester):
          "time": [amount(sky, free[(name, *sky)]) for sky in ORDER if free[(name, *sky)]]}
         for name in (region["name"] for region in regions)
     ]
-    return program
 
 
-first = {"regions": regions, "partners": list(partners.values())}
-for index, balance in enumerate(check(first)["balances"]):
-    partner = partners[balance["partner"]]
-    partner["carried_minutes"] = balance["carry_forward_minutes"]
-    if index % 3 == 0:
-        partner["overshoot_percent"] = index * index
+def main():
+    plain = make_semester()
+    program = run(plain)
+    check(plain, program)
 
-second = check({**first, "overshoot_percent": 5})
+    with_ceilings = with_carries_and_ceilings(plain, program["balances"])
+    program = run(with_ceilings)
+    check(with_ceilings, program)
 
-# The ceilings have to have both cut and rejected proposals, or they've hardly been tried.
-assert {each["verdict"] for each in second["decisions"]
-        if any("room_minutes" in shortage for shortage in each["shortages"])} \
-    == {"partial", "rejected"}
+    # The ceilings have to have both cut and rejected proposals, or they've hardly been tried.
+    assert {each["verdict"] for each in program["decisions"]
+            if any("room_minutes" in shortage for shortage in each["shortages"])} \
+        == {"partial", "rejected"}
 
-third = check({**first, "overshoot_percent": 5, "block_minutes": 30})
+    with_blocks = {**with_ceilings, "block_minutes": 30}
+    program = run(with_blocks)
+    check(with_blocks, program)
 
-# Likewise, trimming has to have both cut and rejected proposals that had found their minimum.
-assert {each["verdict"] for each in third["decisions"]
-        if each["minimum_minutes"] <= each["found_minutes"] != each["accepted_minutes"]} \
-    == {"partial", "rejected"}
+    # Likewise, trimming has to have both cut and rejected proposals that had found their minimum.
+    assert {each["verdict"] for each in program["decisions"]
+            if each["minimum_minutes"] <= each["found_minutes"] != each["accepted_minutes"]} \
+        == {"partial", "rejected"}
+
+
+main()
